@@ -1,0 +1,99 @@
+// Sends vehicles through the plaza one at a time, and counts where each has got to.
+import ./plan { Marker, takes }
+import ./traffic { Vehicle, road_lanes }
+
+// A driver only cuts across the plaza if that saves this much waiting for each lane that she cuts.
+const reluctance_ms = 18_000
+
+pub data Queue {
+  served: Int = 0,
+  // This includes a vehicle that's at the booth but hasn't finished paying.
+  queued: Int = 0,
+  // A wait runs until the vehicle reaches the booth, even if that's after the count is taken.
+  total_wait_ms: Int = 0,
+  longest_wait_ms: Int = 0,
+  clear_at_ms: Int = 0,
+}
+
+// `stranded` counts the vehicles that found no lane to take their payment.
+pub data Flow { queues: List<Queue>, stranded: Int }
+
+// Counts the vehicles as they stand at `count_at_ms`.
+pub fn run(layout: [Marker], vehicles: [Vehicle], count_at_ms: Int) -> Flow {
+  claim result.queues.size == layout.size
+  claim result.served() + result.queued() + result.stranded == vehicles.size
+  claim result.stranded == vehicles.count(it => not layout.any(marker => takes(marker, it.payment)))
+  claim every lane in 0..layout.size {
+    if layout[lane] == :closed { result.queues[lane] == Queue {} }
+  }
+
+  var queues = List.filled(layout.size, Queue {})
+  var stranded = 0
+  for arrived, vehicle in vehicles {
+    invariant queues.sum(it => it.served) + queues.sum(it => it.queued) + stranded == arrived
+
+    match choose_lane(layout, queues, vehicle) {
+      some(lane) => queues[lane].join(vehicle, count_at_ms)
+      none => stranded += 1
+    }
+  }
+
+  Flow { queues, stranded }
+}
+
+// A tie goes to the lane with the lower number.
+fn choose_lane(layout: [Marker], queues: [Queue], vehicle: Vehicle) -> Int? {
+  claim (result is none) == not layout.any(marker => takes(marker, vehicle.payment))
+  claim if result is some(lane) {
+    0 <= lane < layout.size and takes(layout[lane], vehicle.payment)
+  }
+
+  var best: Int? = none
+  var best_cost = 0
+  for lane, marker in layout {
+    if not takes(marker, vehicle.payment) { continue }
+    cost = queues[lane].wait_for(vehicle) + swerve_ms(vehicle.road_lane, lane, layout.size)
+    if best is none or cost < best_cost { (best, best_cost) = (some(lane), cost) }
+  }
+
+  best
+}
+
+// Each lane of the road points at the middle of its own third of the plaza.
+fn swerve_ms(road_lane: Int, lane: Int, lane_count: Int) -> Int {
+  straight_ahead = (2 * road_lane + 1) * lane_count * reluctance_ms / (2 * road_lanes)
+  ((2 * lane + 1) * reluctance_ms / 2 - straight_ahead).abs()
+}
+
+fn Queue.wait_for(self, vehicle: Vehicle) -> Int { max(0, @clear_at_ms - vehicle.arrives_ms) }
+
+fn Queue.join(edit self, vehicle: Vehicle, count_at_ms: Int) {
+  wait_ms = @wait_for(vehicle)
+  @total_wait_ms += wait_ms
+  @longest_wait_ms = max(@longest_wait_ms, wait_ms)
+  @clear_at_ms = vehicle.arrives_ms + wait_ms + vehicle.payment.seconds * 1000
+  if @clear_at_ms <= count_at_ms { @served += 1 } else { @queued += 1 }
+}
+
+pub fn Queue.longest_wait(self) -> Int { (@longest_wait_ms + 500) / 1000 }
+
+pub fn Flow.served(self) -> Int { @queues.sum(it => it.served) }
+pub fn Flow.queued(self) -> Int { @queues.sum(it => it.queued) }
+
+// The average, in whole seconds, over the vehicles that found a lane.
+pub fn Flow.average_wait(self) -> Int {
+  count = @served() + @queued()
+  if count == 0 { 0 } else { (@queues.sum(it => it.total_wait_ms) / count + 500) / 1000 }
+}
+
+// The lane in which someone waits longest, or none if nobody waits at all.
+pub fn Flow.worst_lane(self) -> Int? {
+  claim match result {
+    some(lane) => @queues.all(it => it.longest_wait() <= @queues[lane].longest_wait())
+    none => @queues.all(it => it.longest_wait() <= 0)
+  }
+
+  longest = try @queues.map(it => it.longest_wait()).max()
+  if longest == 0 { return none }
+  @queues.find_where(it => it.longest_wait() == longest)
+}
