@@ -1,21 +1,21 @@
 // A plan is everything that the figures depend on.
-import ./traffic { Mix, Payment, Traffic }
+import ./traffic { Mix, Payment, Percent, Traffic, VehicleCount }
 
 pub const min_lanes = 4
 pub const max_lanes = 10
 
-pub table Marker | label: Str | meaning: Str | is_staffed: Bool {
-  cash | "Cash" | "Staffed, cash or card" | true
-  card | "Card" | "Staffed, cards only" | true
-  tag | "Tag" | "No staff, tags only" | false
-  closed | "Closed" | "Safe to cross" | false
+pub table Marker | label: Str | meaning: Str            | is_staffed: Bool {
+  cash           | "Cash"     | "Staffed, cash or card" | true
+  card           | "Card"     | "Staffed, cards only"   | true
+  tag            | "Tag"      | "No staff, tags only"   | false
+  closed         | "Closed"   | "Safe to cross"         | false
 }
 
 pub table takes(marker: Marker, payment: Payment) -> Bool {
   :cash | :cash or :card => true
-  :card | :card => true
-  :tag | :tag => true
-  _ | _ => false
+  :card | :card          => true
+  :tag  | :tag           => true
+  _     | _              => false
 }
 
 // The lanes are in order from the staff building, which stands beside the first.
@@ -29,7 +29,38 @@ pub data Shift { breaks: TripCount, cash_drops: TripCount }
 pub data Plan { layout: Layout, traffic: Traffic, shift: Shift }
 
 pub const sample = Plan {
-  layout: [:tag, :card, :cash, :cash, :cash, :card, :tag, :closed],
-  traffic: Traffic { vehicles: 2900, mix: Mix { cash: 22, card: 27, tag: 51 } },
+  layout: [:card, :tag, :cash, :cash, :tag, :cash, :card, :card],
+  traffic: Traffic { vehicles: 3000, mix: Mix { cash: 23, card: 26, tag: 51 } },
   shift: Shift { breaks: 3, cash_drops: 2 },
 }
+
+pub type LaneCount = Int where min_lanes <= it <= max_lanes
+
+// One thing that the supervisor does to a plan.
+pub type Edit =
+  | place(marker: Marker, lane: Int)
+  | swap(from: Int, to: Int)
+  | lane_count(LaneCount)
+  | vehicles(VehicleCount)
+  | share(payment: Payment, percent: Percent)
+  | breaks(TripCount)
+  | cash_drops(TripCount)
+
+// An edit to a lane that's gone does nothing, since a lane can be removed in the middle of a drag.
+pub fn Plan.edited(self, change: Edit) -> Plan {
+  var next = self
+  match change {
+    :place(marker, lane) => if @has_lane(lane) { next.layout[lane] = marker }
+    :swap(from, to) => if @has_lane(from) and @has_lane(to) { next.layout.swap(from, to) }
+    :lane_count(count) =>
+      next.layout = List.filled_by(count, i => @layout.get(i) else Marker.closed)
+    :vehicles(count) => next.traffic.vehicles = count
+    :share(payment, percent) => next.traffic.mix = @traffic.mix.with_share(payment, percent)
+    :breaks(count) => next.shift.breaks = count
+    :cash_drops(count) => next.shift.cash_drops = count
+  }
+
+  next
+}
+
+fn Plan.has_lane(self, lane: Int) -> Bool { 0 <= lane < @layout.size }

@@ -1,0 +1,44 @@
+// The two plans that lie side by side.
+import ./plan { Edit, Plan }
+
+// Other files can't write these fields, so only `pin` and `match_conditions` change the pinned
+// plan.
+pub type Desk { pub readonly pinned: Plan, pub readonly trial: Plan }
+
+pub fn Desk.new() -> Desk {
+  Desk {
+    pinned: plan.sample,
+    trial: Plan { ..plan.sample, layout: [:cash, :cash, :card, :closed, :cash, :card, :tag, :tag] },
+  }
+}
+
+pub fn Desk.apply(edit self, change: Edit) {
+  claim identical(@pinned, old @pinned)
+  claim @trial == (old @trial).edited(change)
+
+  @trial = @trial.edited(change)
+}
+
+pub fn Desk.pin(edit self) {
+  claim @pinned == old @trial and @trial == old @trial
+
+  @pinned = @trial
+}
+
+pub fn Desk.start_from_pinned(edit self) {
+  claim identical(@pinned, old @pinned) and @trial == @pinned
+
+  @trial = @pinned
+}
+
+// Whether the plans differ in nothing but their lanes, which makes them fair to compare.
+pub fn Desk.is_like_for_like(self) -> Bool {
+  @pinned.traffic == @trial.traffic and @pinned.shift == @trial.shift
+}
+
+// Gives the pinned lanes the trial's traffic and shift.
+pub fn Desk.match_conditions(edit self) {
+  claim @is_like_for_like() and @pinned.layout == old @pinned.layout and @trial == old @trial
+
+  @pinned = Plan { ..@trial, layout: @pinned.layout }
+}
