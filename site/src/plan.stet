@@ -47,20 +47,18 @@ pub type Edit =
   | cash_drops(TripCount)
 
 // An edit to a lane that's gone does nothing, since a lane can be removed in the middle of a drag.
-pub fn Plan.edited(self, change: Edit) -> Plan {
-  var next = self
+pub fn Plan.edited(take self, change: Edit) -> Plan {
   match change {
-    :place(marker, lane) => if @has_lane(lane) { next.layout[lane] = marker }
-    :swap(from, to) => if @has_lane(from) and @has_lane(to) { next.layout.swap(from, to) }
-    :lane_count(count) =>
-      next.layout = List.filled_by(count, i => @layout.get(i) else Marker.closed)
-    :vehicles(count) => next.traffic.vehicles = count
-    :share(payment, percent) => next.traffic.mix = @traffic.mix.with_share(payment, percent)
-    :breaks(count) => next.shift.breaks = count
-    :cash_drops(count) => next.shift.cash_drops = count
+    :place(marker, lane) => if @has_lane(lane) { @layout[lane] = marker }
+    :swap(from, to) => if @has_lane(from) and @has_lane(to) { @layout.swap(from, to) }
+    :lane_count(count) => @layout = List.filled_by(count, i => @layout.get(i) else Marker.closed)
+    :vehicles(count) => @traffic.vehicles = count
+    :share(payment, percent) => @traffic.mix = @traffic.mix.with_share(payment, percent)
+    :breaks(count) => @shift.breaks = count
+    :cash_drops(count) => @shift.cash_drops = count
   }
 
-  next
+  self
 }
 
 fn Plan.has_lane(self, lane: Int) -> Bool { 0 <= lane < @layout.size }
