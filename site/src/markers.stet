@@ -1,0 +1,36 @@
+// The markers that say what each lane is.
+import icons { Icon }
+import ./geometry { Road, percent_across }
+import ./plan { Marker }
+
+pub view Token(marker: Marker) {
+  <span class="token token-{marker.name}">
+    match marker {
+      :cash => <Icon name={icons.banknote}/>
+      :card => <Icon name={icons.credit_card}/>
+      :tag => <Icon name={icons.radio}/>
+      :closed => <Icon name={icons.x}/>
+    }
+    <span class="word">{marker.label}</span>
+  </span>
+}
+
+// Lays its children over the drawing, one on each lane.
+pub view MarkerRow(lane_count: Int, children: view()) {
+  live road = Road { lane_count }
+
+  <div
+    class="marker-row"
+    style.top="{geometry.markers_y / geometry.height * 100.0}%"
+    style.left="{percent_across(@road.edge_x(0))}%"
+    style.width="{percent_across(@road.lane_width() * F64(lane_count))}%"
+  >
+    children()
+  </div>
+}
+
+pub view FixedMarkers(layout: [Marker]) {
+  <MarkerRow lane_count={layout.size}>
+    for lane, marker in layout key lane { <div><Token marker={marker}/></div> }
+  </MarkerRow>
+}

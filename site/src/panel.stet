@@ -1,0 +1,28 @@
+// One plan as a newspaper graphic, with its main figures above the drawing.
+import ./figures { Figures }
+import ./plaza { Plaza }
+import ./queues { Flow }
+
+// `markers` is laid over the drawing.
+pub view Panel(title: Str, figures: Figures, markers: view(), ...section) {
+  <section class="panel" aria-label={title} ...>
+    <header><h2>{title}</h2></header>
+    <div class="drawing">
+      <Plaza layout={figures.plan.layout} flow={figures.flow} label="The plaza from above"/>
+      markers()
+    </div>
+    <Tally arrived={figures.plan.traffic.vehicles} flow={figures.flow}/>
+  </section>
+}
+
+view Tally(arrived: Int, flow: Flow) {
+  <p class="tally">
+    <span><b>{arrived.with_commas()}</b>" arrived"</span>
+    " = "
+    <span><b>{flow.served().with_commas()}</b>" served"</span>
+    " + "
+    <span><b>{flow.queued().with_commas()}</b>" queued"</span>
+    " + "
+    <span class.spot={flow.stranded > 0}><b>{flow.stranded.with_commas()}</b>" with no lane"</span>
+  </p>
+}
