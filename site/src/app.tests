@@ -9,3 +9,18 @@ test "the page opens on two sample plans, with a car for each queued vehicle" {
   queued = tab.texts(css("#pinned .queued")).filter_map(it => it.to_int()).sum()
   expect queued > 0 and tab.count(css("#pinned .car")) == queued
 }
+
+test "each staffed booth has a footpath, which is marked on every lane but the closed one" {
+  tab = open_tab("/")
+  expect tab.count(css("#trial .walk")) == 5
+  marks = [1, 2, 3, 5, 6].map(booth => tab.count(css("#trial [data-booth='{booth}'] .crossing")))
+  expect marks == [0, 1, 2, 3, 4]
+}
+
+test "the riskiest walk is a cash booth's, though a card booth is farther out" {
+  tab = open_tab("/")
+  expect tab.attribute(css("#trial .riskiest"), "data-booth") == "5"
+  expect tab.texts(css("#trial .walk-note")) == [
+    "Riskiest walk Lane 5’s collector crosses 3 live lanes each way on 5 trips: 30 crossings a shift.",
+  ]
+}

@@ -73,3 +73,9 @@ pub fn Road.queue(self, lane: Int, length: Int) -> List<Pose> {
 
   poses
 }
+
+// Each footpath has a row of its own. Nearer booths get the upper rows, so no two paths meet.
+pub fn footpath_y(row: Int, row_count: Int) -> F64 {
+  (top, bottom) = (booth_y + 22.0, markers_y - 4.0)
+  top + (bottom - top) * (F64(row) + 0.5) / F64(row_count)
+}

@@ -20,7 +20,7 @@
 }
 
 .token :global(svg) { width: min(18px, 45cqw); height: auto; }
-.word { font-size: min(12px, 30cqw); }
+.word { font-size: min(12px, 27cqw); }
 
 .token-cash { background: var(--ink); color: var(--paper); }
 .token-card { background: var(--gray); border-color: var(--gray); color: var(--paper); }

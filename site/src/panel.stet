@@ -1,5 +1,8 @@
 // One plan as a newspaper graphic, with its main figures above the drawing.
 import ./figures { Figures }
+import ./footpaths { Footpaths }
+import ./geometry { Road }
+import ./notes
 import ./plaza { Plaza }
 import ./queues { Flow }
 
@@ -8,9 +11,15 @@ pub view Panel(title: Str, figures: Figures, markers: view(), ...section) {
   <section class="panel" aria-label={title} ...>
     <header><h2>{title}</h2></header>
     <div class="drawing">
-      <Plaza layout={figures.plan.layout} flow={figures.flow} label="The plaza from above"/>
+      <Plaza layout={figures.plan.layout} flow={figures.flow} label="The plaza from above">
+        <Footpaths road={Road { lane_count: figures.plan.layout.size }} all_walks={figures.walks}/>
+        <notes.Leaders figures={figures}/>
+      </Plaza>
+      <notes.QueueNote figures={figures}/>
+      <notes.StrandedNote figures={figures}/>
       markers()
     </div>
+    <notes.WalkNote figures={figures}/>
     <Tally arrived={figures.plan.traffic.vehicles} flow={figures.flow}/>
   </section>
 }

@@ -1,0 +1,81 @@
+// The notes that point into a drawing. Their words are HTML, so that they wrap and stay readable on
+// a phone, and their leader lines are part of the drawing.
+import ./figures { Figures }
+import ./geometry { Road, booth_y, footpath_y, percent_across }
+import ./walks
+import ./wording { counted, duration, either }
+
+// The notes beside the road stand on a line at this height, and are this wide.
+const shelf_y = 112.0
+const shelf_width = 132.0
+
+fn road_of(figures: Figures) -> Road { Road { lane_count: figures.plan.layout.size } }
+
+// The worst queue's note takes the nearer side of the road, which leaves the other for the stranded.
+fn is_worst_on_left(figures: Figures) -> Bool {
+  (figures.flow.worst_lane() else 0) * 2 < figures.plan.layout.size
+}
+
+pub view Leaders(figures: Figures) {
+  live road = road_of(figures)
+
+  if figures.flow.worst_lane() is some(lane) {
+    // The line goes to a car that's well below the note, or to the booth if the queue has cleared.
+    cars = @road.queue(lane, figures.flow.queues[lane].queued)
+    y = cars.last_where(it => it.y > shelf_y + 45.0)?.y else booth_y
+    (start_x, gap) = if is_worst_on_left(figures) { (shelf_width / 2.0, -9.0) } else { (geometry.width - shelf_width / 4.0, 9.0) }
+    end_x = @road.middle_x(lane, y: y) + gap
+    <path class="leader to-queue" d="M {start_x} {shelf_y} Q {start_x} {y} {end_x} {y}"/>
+  }
+  for row, walk in figures.walks {
+    if walks.riskiest(figures.walks) != walk { continue }
+    y = footpath_y(row, figures.walks.size)
+    <path class="leader to-walk" d="M {@road.edge_x(walk.booth)} {y} V {geometry.height + 6.0}"/>
+  }
+}
+
+pub view QueueNote(figures: Figures) {
+  lane = figures.flow.worst_lane() else return
+  queue = figures.flow.queues[lane]
+
+  <SideNote class="queue-note" is_on_left={is_worst_on_left(figures)}>
+    <strong>"Worst queue "</strong>
+    "Waits in lane {lane + 1} reach {duration(queue.longest_wait())}."
+  </SideNote>
+}
+
+pub view StrandedNote(figures: Figures) {
+  if figures.flow.stranded == 0 { return }
+  payments = either(figures.refused_payments().map(it => "{it.name}"))
+
+  <SideNote class="stranded-note" is_on_left={not is_worst_on_left(figures)}>
+    <strong>"Nowhere to pay "</strong>
+    "No {payments} lane for {counted(figures.flow.stranded, "vehicle")}."
+  </SideNote>
+}
+
+view SideNote(is_on_left: Bool, children: view(), ...p) {
+  <p
+    class="note beside"
+    class.on-right={not is_on_left}
+    style.width="{percent_across(shelf_width)}%"
+    style.bottom="{100.0 - shelf_y / geometry.height * 100.0}%"
+    ...
+  >
+    children()
+  </p>
+}
+
+pub view WalkNote(figures: Figures) {
+  match walks.riskiest(figures.walks) {
+    some(walk) => {
+      leader = percent_across(road_of(figures).edge_x(walk.booth))
+      <p class="note walk-note pointing" style.margin-left="{(leader - 38.0).clamp(0.0, 24.0)}%">
+        <strong>"Riskiest walk "</strong>
+        "Lane {walk.booth + 1}’s collector crosses {counted(walk.crossed.size, "live lane")} "
+        "each way on {counted(walk.trips, "trip")}: {walk.crossings()} crossings a shift."
+      </p>
+    }
+    none => <p class="note walk-note">"Nobody crosses a live lane."</p>
+  }
+}
