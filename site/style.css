@@ -17,16 +17,5 @@
   --font-serif: Georgia, "Times New Roman", "Liberation Serif", serif;
 }
 
-main { max-width: 92rem; margin-inline: auto; padding: 1rem clamp(1rem, 2.5vw, 2.5rem) 3rem; }
 h2 { font-size: 1rem; font-weight: 700; }
 .spot { color: var(--spot); }
-
-.spread { display: grid; grid-template-columns: 1fr 1fr 14.5rem; gap: 1.75rem; }
-
-@media screen and (width < 66rem) {
-  .spread { grid-template-columns: 1fr 1fr; }
-}
-
-@media screen and (width < 44rem) {
-  .spread { grid-template-columns: minmax(0, 1fr); }
-}

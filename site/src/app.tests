@@ -24,3 +24,14 @@ test "the riskiest walk is a cash booth's, though a card booth is farther out" {
     "Riskiest walk Lane 5’s collector crosses 3 live lanes each way on 5 trips: 30 crossings a shift.",
   ]
 }
+
+test "the first headline states the samples' trade-off" {
+  tab = open_tab("/")
+  pinned = 10 * (2 + 3 + 5) + 6 * (0 + 6 + 7)
+  trial = 10 * (0 + 1 + 3) + 6 * (2 + 4)
+  expect tab.texts(css(".totals div:last-child dd")) == ["{pinned}", "{trial}"]
+  expect tab.has_text(
+    css("h1"),
+    "spares collectors {pinned - trial} live-lane crossings a shift, but",
+  )
+}

@@ -3,6 +3,10 @@ header { display: flex; align-items: center; gap: 0.25rem; height: 2.75rem; }
 h2 { margin-inline-end: auto; white-space: nowrap; }
 .drawing { position: relative; }
 
+.totals { display: grid; grid-template-columns: 9.5rem 1fr; margin: 0 0 0.6rem; }
+.totals dt { color: var(--gray); font-size: 0.75rem; line-height: 1.2; }
+.totals dd { margin: 0; font-size: 1.375rem; font-weight: 700; line-height: 1.2; }
+
 .tally {
   margin-top: 0.5rem;
   padding-top: 0.4rem;

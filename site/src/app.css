@@ -1,0 +1,36 @@
+main { max-width: 92rem; margin-inline: auto; padding: 0.25rem clamp(1rem, 2.5vw, 2.5rem) 3rem; }
+
+.masthead { display: flex; align-items: center; height: 2.75rem; border-bottom: 1px solid var(--rule); }
+
+.masthead p {
+  margin-inline-end: auto;
+  font-size: 0.75rem;
+  font-weight: 700;
+  letter-spacing: 0.1em;
+  text-transform: uppercase;
+}
+
+.lead, .spread { display: grid; grid-template-columns: 1fr 1fr 14.5rem; gap: 1.75rem; }
+.lead { align-items: center; row-gap: 0.25rem; padding-block: 0.9rem; }
+.lead p { min-height: 5.4em; color: var(--gray); font: 0.9375rem / 1.3 var(--font-serif); }
+
+/* The headline keeps room for its longest wording, so that lanes don't move during a drag. */
+h1 {
+  grid-column: span 2;
+  min-height: 2lh;
+  font: 700 clamp(1.5rem, 2.5vw, 2.4rem) / 1.15 var(--font-serif);
+  letter-spacing: -0.01em;
+}
+
+@media screen and (width < 66rem) {
+  .lead, .spread { grid-template-columns: 1fr 1fr; }
+  .lead > * { grid-column: 1 / -1; }
+  .lead p { min-height: 2lh; }
+  h1 { min-height: 3lh; font-size: clamp(1.4rem, 4vw, 2.4rem); }
+}
+
+@media screen and (width < 44rem) {
+  .spread { grid-template-columns: minmax(0, 1fr); }
+  .lead p { min-height: 3lh; }
+  h1 { min-height: 4lh; }
+}
