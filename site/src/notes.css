@@ -1,7 +1,8 @@
 .leader { fill: none; stroke: var(--spot); stroke-width: 1px; vector-effect: non-scaling-stroke; }
 
-.note { font-size: clamp(11px, 2.8cqw, 15px); line-height: 1.25; }
+.note { margin: 0; font-size: clamp(11px, 2.8cqw, 15px); line-height: 1.25; }
 .note strong { color: var(--spot); }
+.note span { white-space: nowrap; }
 
 .beside { position: absolute; padding-bottom: 0.3em; border-bottom: 1px solid var(--spot); }
 .beside strong { display: block; white-space: nowrap; }

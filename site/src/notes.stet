@@ -40,7 +40,8 @@ pub view QueueNote(figures: Figures) {
 
   <SideNote class="queue-note" is_on_left={is_worst_on_left(figures)}>
     <strong>"Worst queue "</strong>
-    "Waits in lane {lane + 1} reach {duration(queue.longest_wait())}."
+    "Lane {lane + 1}’s wait reaches "
+    <span>"{duration(queue.longest_wait())}."</span>
   </SideNote>
 }
 
