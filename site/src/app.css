@@ -1,15 +1,5 @@
 main { max-width: 92rem; margin-inline: auto; padding: 0.25rem clamp(1rem, 2.5vw, 2.5rem) 3rem; }
 
-.masthead { display: flex; align-items: center; height: 2.75rem; border-bottom: 1px solid var(--rule); }
-
-.masthead p {
-  margin-inline-end: auto;
-  font-size: 0.75rem;
-  font-weight: 700;
-  letter-spacing: 0.1em;
-  text-transform: uppercase;
-}
-
 .lead, .spread { display: grid; grid-template-columns: 1fr 1fr 14.5rem; gap: 1.75rem; }
 .lead { align-items: center; row-gap: 0.25rem; padding-block: 0.9rem; }
 .lead p { min-height: 5.4em; color: var(--gray); font: 0.9375rem / 1.3 var(--font-serif); }

@@ -1,21 +1,56 @@
+import icons { Icon }
+import widgets/shortcuts
+import ./arranging
 import ./headline
 import ./markers { FixedMarkers }
 import ./panel { Panel }
 import ./state
+import ./toolbar { Toolbar }
+
+type Shortcut = undo | redo
+
+const commands = [
+  shortcuts.Command { id: Shortcut.undo, label: "Undo", keys: "mod+z" },
+  shortcuts.Command { id: Shortcut.redo, label: "Redo", keys: "mod+shift+z" },
+]
 
 view Page() {
-  <main>
-    <header class="masthead"><p>"Toll Plaza Lane Plan"</p></header>
+  var listener = shortcuts.Listener()
+
+  fn run_shortcut(press: KeyEvent) {
+    shortcut = @listener.press(press, commands) else return
+    match shortcut {
+      :undo => state.step_back()
+      :redo => state.step_forward()
+    }
+  }
+
+  <main on.keydown={run_shortcut(event)}>
+    <Toolbar/>
     <Lead/>
-    <div class="spread">
-      <Panel id="pinned" title="Pinned plan" figures={state.pinned}>
-        view markers() { <FixedMarkers layout={state.pinned.plan.layout}/> }
-      </Panel>
-      <Panel id="trial" title="Trial plan" figures={state.trial}>
-        view markers() { <FixedMarkers layout={state.trial.plan.layout}/> }
-      </Panel>
-    </div>
+    <div class="spread"><Plans/></div>
   </main>
+}
+
+view Plans() {
+  live are_same = state.plans.pinned == state.plans.trial
+
+  <Panel id="pinned" title="Pinned plan" figures={state.pinned}>
+    view buttons() {
+      <button class="small" disabled={@are_same} on.click={state.start_from_pinned()}>
+        "Copy to the trial"
+      </button>
+    }
+    view markers() { <FixedMarkers layout={state.pinned.plan.layout}/> }
+  </Panel>
+  <Panel id="trial" title="Trial plan" figures={state.trial}>
+    view buttons() {
+      <button class="primary small" disabled={@are_same} on.click={state.pin()}>
+        <Icon name={icons.pin}/>"Pin this plan"
+      </button>
+    }
+    view markers() { <arranging.MovableMarkers/> }
+  </Panel>
 }
 
 view Lead() {

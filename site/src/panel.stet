@@ -8,9 +8,12 @@ import ./queues { Flow }
 import ./wording { duration }
 
 // `markers` is laid over the drawing.
-pub view Panel(title: Str, figures: Figures, markers: view(), ...section) {
+pub view Panel(title: Str, figures: Figures, buttons: view(), markers: view(), ...section) {
   <section class="panel" aria-label={title} ...>
-    <header><h2>{title}</h2></header>
+    <header>
+      <h2>{title}</h2>
+      buttons()
+    </header>
     <Totals score={figures.score()}/>
     <div class="drawing">
       <Plaza layout={figures.plan.layout} flow={figures.flow} label="The plaza from above">

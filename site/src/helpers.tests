@@ -1,0 +1,20 @@
+import test_tabs { BrowserTab, css, role }
+
+pub const sample_pinned = "Card Tag Cash Cash Tag Cash Card Card"
+pub const sample_trial = "Cash Cash Card Closed Cash Card Tag Tag"
+
+// The text of everything that matches, with spaces between.
+pub fn text_of(tab: BrowserTab, selector: Str) -> Text { tab.texts(css(selector)).join(" ") }
+
+pub fn pinned_lanes(tab: BrowserTab) -> Text { text_of(tab, "#pinned .token") }
+pub fn trial_lanes(tab: BrowserTab) -> Text { text_of(tab, "#trial .token") }
+
+pub fn set_lane(tab: BrowserTab, number: Int, marker: Str) {
+  tab.click(css("#lane-{number}"))
+  tab.click(role(:menuitemradio, marker))
+}
+
+// Takes markers as in "Cash Closed Tag".
+pub fn set_lanes(tab: BrowserTab, markers: Str) {
+  for lane, marker in markers.words().list() { set_lane(tab, lane + 1, marker) }
+}

@@ -1,0 +1,53 @@
+import test_tabs { open_tab }
+import ./helpers { pinned_lanes, sample_pinned, sample_trial, set_lane, text_of, trial_lanes }
+
+with test_tabs
+
+test "pinning copies the trial, and later edits leave the pinned plan alone" {
+  tab = open_tab("/")
+  tally = text_of(tab, "#trial .tally")
+  tab.click("Pin this plan")
+  expect pinned_lanes(tab) == sample_trial and text_of(tab, "#pinned .tally") == tally
+  expect tab.is_disabled("Pin this plan")
+
+  before = text_of(tab, "#pinned")
+  set_lane(tab, 1, "Closed")
+  expect trial_lanes(tab) == "Closed Cash Card Closed Cash Card Tag Tag"
+  expect text_of(tab, "#trial .tally") != tally
+  expect text_of(tab, "#pinned") == before
+}
+
+test "coming back to a layout brings back its figures" {
+  tab = open_tab("/")
+  before = text_of(tab, "#trial")
+  set_lane(tab, 2, "Tag")
+  set_lane(tab, 2, "Cash")
+  expect text_of(tab, "#trial") == before
+}
+
+test "copying the pinned plan and resetting can be undone and redone" {
+  tab = open_tab("/")
+  tab.click("Copy to the trial")
+  expect trial_lanes(tab) == sample_pinned
+  tab.click("Reset to sample")
+  expect trial_lanes(tab) == sample_trial
+  tab.click("Undo")
+  expect trial_lanes(tab) == sample_pinned
+  tab.press("ctrl+z")
+  expect trial_lanes(tab) == sample_trial and tab.is_disabled("Undo")
+  tab.press("ctrl+shift+z")
+  expect trial_lanes(tab) == sample_pinned
+}
+
+test "a pin by mistake can be undone" {
+  tab = open_tab("/")
+  tab.click("Pin this plan")
+  tab.click("Undo")
+  expect pinned_lanes(tab) == sample_pinned
+}
+
+test "choosing the marker that's already there leaves nothing to undo" {
+  tab = open_tab("/")
+  set_lane(tab, 1, "Cash")
+  expect tab.is_disabled("Undo")
+}
