@@ -1,6 +1,8 @@
 import icons { Icon }
 import widgets/shortcuts
 import ./arranging
+import ./controls { Controls }
+import ./hand
 import ./headline
 import ./markers { FixedMarkers }
 import ./panel { Panel }
@@ -18,6 +20,7 @@ view Page() {
   var listener = shortcuts.Listener()
 
   fn run_shortcut(press: KeyEvent) {
+    if press.key == "Escape" { hand.let_go() }
     shortcut = @listener.press(press, commands) else return
     match shortcut {
       :undo => state.step_back()
@@ -28,7 +31,11 @@ view Page() {
   <main on.keydown={run_shortcut(event)}>
     <Toolbar/>
     <Lead/>
-    <div class="spread"><Plans/></div>
+    <div class="spread">
+      <Plans/>
+      <Controls/>
+    </div>
+    <arranging.DraggedMarker/>
   </main>
 }
 

@@ -1,19 +1,55 @@
 // The controls that put markers on the trial plan's lanes.
 import widgets/menus
+import ./geometry { Road }
+import ./hand { Held }
 import ./markers { MarkerRow, Token }
 import ./plan { Marker }
 import ./state
 
+pub view Tray() {
+  <div class="tray">
+    for marker in Marker.all {
+      <button
+        id="tray-{marker.name}"
+        class="plain movable"
+        aria-label="{marker.label} marker"
+        aria-pressed={hand.held == Held { marker }}
+        on.pointerdown={hand.press(Held { marker }, event)}
+        on.click={hand.toggle(marker)}
+      >
+        <span class="slot"><Token marker={marker}/></span>
+        <small>{marker.meaning}</small>
+      </button>
+    }
+  </div>
+}
+
 pub view MovableMarkers() {
   live layout = state.trial.plan.layout
 
+  if hand.aimed_lane is some(lane) {
+    <svg class="aim" viewBox="0 0 {geometry.width} {geometry.height}" aria-hidden="true">
+      <path d={Road { lane_count: @layout.size }.outline(lane)}/>
+    </svg>
+  }
   <MarkerRow lane_count={@layout.size}>
-    for lane, marker in @layout key lane { <div><LaneMenu lane={lane} marker={marker}/></div> }
+    for lane, marker in @layout key lane {
+      <div class="lane">
+        <LaneMenu lane={lane} marker={marker}/>
+        if hand.held is some(held) and not hand.drag.is_lifted { <Target lane={lane} marker={held.marker}/> }
+      </div>
+    }
   </MarkerRow>
 }
 
 view LaneMenu(lane: Int, marker: Marker) {
-  <menus.Menu id="lane-{lane + 1}" class="plain movable" aria-label="Lane {lane + 1}: {marker.label}">
+  <menus.Menu
+    id="lane-{lane + 1}"
+    class="plain movable"
+    aria-label="Lane {lane + 1}: {marker.label}"
+    tabindex={if hand.held is none { 0 } else { -1 }}
+    on.pointerdown={hand.press(Held { marker, from_lane: lane }, event)}
+  >
     view label() { <Token marker={marker}/> }
     for choice in Marker.all {
       <menus.RadioItem checked={choice == marker} on.click={state.apply(:place(choice, lane))}>
@@ -21,4 +57,25 @@ view LaneMenu(lane: Int, marker: Marker) {
       </menus.RadioItem>
     }
   </menus.Menu>
+}
+
+// This covers a lane's menu while a marker that was clicked is waiting for its lane.
+view Target(lane: Int, marker: Marker) {
+  <button
+    class="plain target"
+    aria-label="Put {marker.label} on lane {lane + 1}"
+    autofocus={lane == 0}
+    on.click={
+      hand.put_on(lane)
+      Window.focus("lane-{lane + 1}")
+    }
+  ></button>
+}
+
+pub view DraggedMarker() {
+  if hand.held is some(held) and hand.drag.is_lifted {
+    <div class="slot dragged" style.left="{hand.drag.pointer.x}px" style.top="{hand.drag.pointer.y}px">
+      <Token marker={held.marker}/>
+    </div>
+  }
 }

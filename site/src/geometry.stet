@@ -46,6 +46,15 @@ pub fn Road.edge_x(self, lane: Int) -> F64 { @x_at(F64(lane), booth_y) }
 
 pub fn Road.middle_x(self, lane: Int, y: F64 = booth_y) -> F64 { @x_at(F64(lane) + 0.5, y) }
 
+pub fn Road.lane_at(self, point: Point) -> Int? {
+  if point.y < 0.0 or point.y > height { return none }
+  for lane in 0..@lane_count {
+    if @x_at(F64(lane), point.y) <= point.x < @x_at(F64(lane + 1), point.y) { return lane }
+  }
+
+  none
+}
+
 pub fn Road.edge(self, lane: Int) -> List<Point> {
   steps = 60
   List.filled_by(steps + 1, step => {

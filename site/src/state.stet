@@ -7,25 +7,45 @@ import ./plan { Edit }
 pub var plans = Desk()
 pub var history = undo.History<Desk>.new()
 
-// This is a value of its own so that an edit to the trial doesn't run the pinned hour again.
+// An edit that's shown but not yet made, while a marker or a slider is being dragged.
+var previewed: Edit? = none
+
+// These are values of their own so that an hour is only run again when its own plan changes.
 live pinned_plan = @plans.pinned
 
+live trial_plan = if @previewed is some(change) {
+  @plans.trial.edited(change)
+} else {
+  @plans.trial
+}
+
 pub live pinned = Figures(@pinned_plan)
-pub live trial = Figures(@plans.trial)
+pub live trial = Figures(@trial_plan)
+
+pub fn preview(change: Edit?) { @previewed = change }
 
 pub fn apply(change: Edit) { take_step(it => it.apply(change)) }
 pub fn pin() { take_step(it => it.pin()) }
 pub fn start_from_pinned() { take_step(it => it.start_from_pinned()) }
 pub fn reset() { take_step(it => it = Desk()) }
 
-pub fn step_back() { @history.undo(edit @plans) }
-pub fn step_forward() { @history.redo(edit @plans) }
+pub fn step_back() {
+  @history.undo(edit @plans)
+  settle()
+}
+
+pub fn step_forward() {
+  @history.redo(edit @plans)
+  settle()
+}
 
 // A step that changes nothing leaves nothing to undo.
 fn take_step(step: fn(edit Desk)) {
   var next = @plans
   step(edit next)
-  if next == @plans { return }
-  @history.record(@plans)
+  if next != @plans { @history.record(@plans) }
   @plans = next
+  settle()
 }
+
+fn settle() { @previewed = none }

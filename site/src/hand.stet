@@ -1,0 +1,66 @@
+// The marker that the supervisor is holding. She can drag it to a lane, or click it and then a
+// lane.
+import page
+import extra/sortable/dragging
+import ./geometry { Road }
+import ./plan { Edit, Marker }
+import ./state
+
+// `from_lane` is none for a marker from the tray.
+pub data Held { marker: Marker, from_lane: Int? = none }
+
+pub var held: Held? = none
+pub var aimed_lane: Int? = none
+
+pub live drag =
+  dragging.drag<Held>(on.lift: lift(value), on.follow: aim(), on.drop: drop(), on.cancel: let_go())
+
+fn Held.put_on(self, lane: Int) -> Edit {
+  if @from_lane is some(from) { :swap(from, lane) } else { :place(@marker, lane) }
+}
+
+pub fn press(marker: Held, pointer: PointerEvent) {
+  @drag.begin(marker, pointer.handle, on_handle: true)
+}
+
+// Picks a marker up from the tray, or puts it back if it's the one in hand.
+pub fn toggle(marker: Marker) {
+  @held = if @held?.marker == marker { none } else { Held { marker } }
+}
+
+pub fn put_on(lane: Int) {
+  if @held is some(held) { state.apply(held.put_on(lane)) }
+  let_go()
+}
+
+pub fn let_go() {
+  @held = none
+  @aimed_lane = none
+  state.preview(none)
+}
+
+fn lift(marker: Held) {
+  @held = marker
+  aim()
+}
+
+fn aim() {
+  marker = @held else return
+  @aimed_lane = lane_under_pointer()
+  state.preview(@aimed_lane.map(lane => marker.put_on(lane)))
+}
+
+fn drop() {
+  if lane_under_pointer() is some(lane) { put_on(lane) } else { let_go() }
+}
+
+fn lane_under_pointer() -> Int? {
+  box = try page.rect("#trial .drawing")
+  scale = geometry.width / box.width
+  point = geometry.Point {
+    x: (@drag.pointer.x - box.x) * scale,
+    y: (@drag.pointer.y - box.y) * scale,
+  }
+
+  Road { lane_count: state.plans.trial.layout.size }.lane_at(point)
+}

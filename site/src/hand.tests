@@ -1,0 +1,87 @@
+import test_tabs { BrowserTab, css, open_tab, role }
+import ./helpers { pinned_lanes, sample_pinned, sample_trial, text_of, trial_lanes }
+
+with test_tabs
+
+fn drawing(panel: Str) -> Text { css("#{panel} svg[role=img]") }
+
+// Leaves the Closed marker hanging over the trial's lane 2, which runs from x = 139 to 198.
+fn start_dragging(tab: BrowserTab) {
+  tab.hover("Closed marker")
+  tab.pointer_down()
+  tab.point_at(drawing("trial"), 190.0, 430.0)
+}
+
+test "a drag shows its result before the drop, and is one step to undo" {
+  tab = open_tab("/")
+  start_dragging(tab)
+  expect trial_lanes(tab) == "Cash Closed Card Closed Cash Card Tag Tag"
+  expect tab.is_disabled("Undo") and tab.count(css(".dragged")) == 1
+
+  // Up where the road is narrow, this is lane 1.
+  tab.point_at(drawing("trial"), 235.0, 30.0)
+  tab.pointer_up()
+  expect trial_lanes(tab) == "Closed Cash Card Closed Cash Card Tag Tag"
+  expect tab.count(css(".dragged, .target, .aim")) == 0
+  tab.click("Undo")
+  expect trial_lanes(tab) == sample_trial and tab.is_disabled("Undo")
+}
+
+test "dragging one lane's marker to another swaps them" {
+  tab = open_tab("/")
+  tab.drag("Lane 1: Cash", "Lane 8: Tag")
+  expect trial_lanes(tab) == "Tag Cash Card Closed Cash Card Tag Cash"
+  expect not tab.is_visible(role(:menu))
+}
+
+test "a drop on the pinned plan or beside the road changes nothing" {
+  tab = open_tab("/")
+  start_dragging(tab)
+  (panel, y) = each(("pinned", 430.0), ("trial", 30.0))
+  tab.point_at(drawing(panel), 190.0, y)
+  tab.pointer_up()
+  expect pinned_lanes(tab) == sample_pinned and trial_lanes(tab) == sample_trial
+}
+
+test "Escape abandons a drag" {
+  tab = open_tab("/")
+  before = text_of(tab, "#trial")
+  start_dragging(tab)
+  tab.press("escape")
+  tab.pointer_up()
+  expect text_of(tab, "#trial") == before and tab.is_disabled("Undo")
+}
+
+test "a finger can drag, be interrupted, and tap for the menu" {
+  tab = open_tab("/")
+  tab.finger_down("Tag marker", 20.0, 20.0)
+  tab.finger_move(drawing("trial"), 190.0, 430.0)
+  tab.cancel_touch()
+  expect trial_lanes(tab) == sample_trial
+
+  tab.finger_down("Tag marker", 20.0, 20.0)
+  tab.finger_move(drawing("trial"), 190.0, 430.0)
+  tab.finger_up()
+  tab.tap("Lane 2: Tag")
+  expect tab.is_visible(role(:menu))
+}
+
+test "a marker can be clicked and then its lane, or placed by keys" {
+  tab = open_tab("/")
+  tab.click("Card marker")
+  tab.click("Put Card on lane 4")
+  expect tab.is_focused("Lane 4: Card")
+
+  tab.press_in("Tag marker", "enter")
+  tab.press("tab")
+  tab.press("enter")
+  expect trial_lanes(tab) == "Cash Tag Card Card Cash Card Tag Tag"
+}
+
+test "a clicked marker goes back at a second click, or at Escape" {
+  tab = open_tab("/")
+  tab.click("Card marker")
+  expect tab.count(css(".target")) == 8
+  if each(true, false) { tab.click("Card marker") } else { tab.press("escape") }
+  expect tab.count(css(".target")) == 0
+}
