@@ -2,7 +2,8 @@ main { max-width: 92rem; margin-inline: auto; padding: 0.25rem clamp(1rem, 2.5vw
 
 .lead, .spread { display: grid; grid-template-columns: 1fr 1fr 14.5rem; gap: 1.75rem; }
 .lead { align-items: center; row-gap: 0.25rem; padding-block: 0.9rem; }
-.lead p { min-height: 5.4em; color: var(--gray); font: 0.9375rem / 1.3 var(--font-serif); }
+.lead button { color: var(--ink); font: inherit; text-decoration: underline; }
+.lead p { min-height: 4lh; margin: 0; color: var(--gray); font: 0.9375rem / 1.3 var(--font-serif); }
 
 /* The headline keeps room for its longest wording, so that lanes don't move during a drag. */
 h1 {

@@ -1,5 +1,6 @@
 import icons { Icon }
 import widgets/shortcuts
+import widgets/toasts
 import ./arranging
 import ./controls { Controls }
 import ./hand
@@ -36,6 +37,7 @@ view Page() {
       <Controls/>
     </div>
     <arranging.DraggedMarker/>
+    <toasts.ToastList/>
   </main>
 }
 
@@ -63,9 +65,17 @@ view Plans() {
 view Lead() {
   <div class="lead">
     <h1 aria-live="polite">{headline.write(state.pinned, state.trial)}</h1>
-    <p>
-      "Every staffed booth is somewhere a person has to walk to. Drag markers onto the trial plan, "
-      "and see who pays for the change."
-    </p>
+    if state.pinned.plan.has_conditions_of(state.trial.plan) {
+      <p>
+        "Every staffed booth is somewhere a person has to walk to. Drag markers onto the trial "
+        "plan, and see who pays for the change."
+      </p>
+    } else {
+      <p class="caution">
+        <strong class="spot">"Not like for like. "</strong>
+        "The pinned plan keeps the traffic and trips that it was pinned with. "
+        <button class="link" on.click={state.match_conditions()}>"Give it the trial’s"</button>
+      </p>
+    }
   </div>
 }

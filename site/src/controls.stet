@@ -1,11 +1,60 @@
 // The column of controls beside the trial plan.
+import widgets/toasts
 import ./arranging { Tray }
+import ./settings { Setting }
+import ./state
 
 pub view Controls() {
   <aside aria-label="The trial plan’s settings">
     <section>
       <h2>"Drag onto a lane"</h2>
       <Tray/>
+      <Dial setting={:lanes}/>
+    </section>
+    <section>
+      <h2>"Traffic in the busiest hour"</h2>
+      <Dial setting={:vehicles}/>
+      <Dial setting={:cash}/>
+      <Dial setting={:card}/>
+      <Dial setting={:tag}/>
+    </section>
+    <section>
+      <h2>"A collector’s trips in a shift"</h2>
+      <Dial setting={:breaks}/>
+      <Dial setting={:cash_drops}/>
     </section>
   </aside>
+}
+
+// A slider to explore with, and a field for an exact number.
+view Dial(setting: Setting) {
+  live number = setting.value_in(state.trial.plan)
+
+  <div class="dial">
+    <label for="field-{setting.name}">{setting.label}</label>
+    <input
+      type="range"
+      aria-label="{setting.label} slider"
+      min={setting.least}
+      max={setting.most}
+      value={@number}
+      on.input={state.preview(setting.change_to(value))}
+      on.pointercancel={state.preview(none)}
+      on.change={enter(setting, value)}
+    />
+    <input
+      id="field-{setting.name}"
+      inputmode="numeric"
+      value={@number}
+      on.change={enter(setting, value)}
+    />
+  </div>
+}
+
+fn enter(setting: Setting, number: Int) {
+  match setting.change_to(number) {
+    some(change) => state.apply(change)
+    none =>
+      toasts.show("{setting.label} must be from {setting.least} to {setting.most.with_commas()}.")
+  }
 }

@@ -31,14 +31,10 @@ pub fn Desk.start_from_pinned(edit self) {
   @trial = @pinned
 }
 
-// Whether the plans differ in nothing but their lanes, which makes them fair to compare.
-pub fn Desk.is_like_for_like(self) -> Bool {
-  @pinned.traffic == @trial.traffic and @pinned.shift == @trial.shift
-}
-
 // Gives the pinned lanes the trial's traffic and shift.
 pub fn Desk.match_conditions(edit self) {
-  claim @is_like_for_like() and @pinned.layout == old @pinned.layout and @trial == old @trial
+  claim @pinned.has_conditions_of(@trial)
+  claim @pinned.layout == old @pinned.layout and @trial == old @trial
 
   @pinned = Plan { ..@trial, layout: @pinned.layout }
 }

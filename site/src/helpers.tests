@@ -18,3 +18,17 @@ pub fn set_lane(tab: BrowserTab, number: Int, marker: Str) {
 pub fn set_lanes(tab: BrowserTab, markers: Str) {
   for lane, marker in markers.words().list() { set_lane(tab, lane + 1, marker) }
 }
+
+pub fn enter_in(tab: BrowserTab, field: Str, text: Str) {
+  tab.type(field, text)
+  tab.press("enter")
+}
+
+// Makes the trial a plan that's easy to work out by hand. A driver comes every 12 seconds to the
+// only cash booth, in lane 3, and takes 16 seconds to pay.
+pub fn overload_one_booth(tab: BrowserTab) {
+  enter_in(tab, "Vehicles", "300")
+  enter_in(tab, "Cash %", "100")
+  enter_in(tab, "Lanes", "4")
+  set_lanes(tab, "Tag Closed Cash Card")
+}

@@ -3,6 +3,7 @@ import ./traffic { Mix, Payment, Percent, Traffic, VehicleCount }
 
 pub const min_lanes = 4
 pub const max_lanes = 10
+pub const max_trips = 12
 
 pub table Marker | label: Str | meaning: Str            | is_staffed: Bool {
   cash           | "Cash"     | "Staffed, cash or card" | true
@@ -21,12 +22,17 @@ pub table takes(marker: Marker, payment: Payment) -> Bool {
 // The lanes are in order from the staff building, which stands beside the first.
 pub type Layout = List<Marker> where min_lanes <= it.size <= max_lanes
 
-pub type TripCount = Int where 0 <= it <= 12, "Enter a whole number from 0 to 12."
+pub type TripCount = Int where 0 <= it <= max_trips
 
 // The round trips to the building that one collector makes in a shift.
 pub data Shift { breaks: TripCount, cash_drops: TripCount }
 
 pub data Plan { layout: Layout, traffic: Traffic, shift: Shift }
+
+// Whether the plans differ in nothing but their lanes, which makes them fair to compare.
+pub fn Plan.has_conditions_of(self, other: Plan) -> Bool {
+  @traffic == other.traffic and @shift == other.shift
+}
 
 pub const sample = Plan {
   layout: [:card, :tag, :cash, :cash, :tag, :cash, :card, :card],

@@ -27,6 +27,7 @@ pub fn preview(change: Edit?) { @previewed = change }
 pub fn apply(change: Edit) { take_step(it => it.apply(change)) }
 pub fn pin() { take_step(it => it.pin()) }
 pub fn start_from_pinned() { take_step(it => it.start_from_pinned()) }
+pub fn match_conditions() { take_step(it => it.match_conditions()) }
 pub fn reset() { take_step(it => it = Desk()) }
 
 pub fn step_back() {

@@ -1,0 +1,82 @@
+import test_tabs { BrowserTab, css, open_tab }
+import ./helpers { enter_in, pinned_lanes, sample_pinned, sample_trial, text_of, trial_lanes }
+
+with test_tabs
+
+fn shares(tab: BrowserTab) -> List<Text> { ["Cash %", "Card %", "Tag %"].map(it => tab.value(it)) }
+
+test "the shares always add up to a hundred" {
+  tab = open_tab("/")
+  enter_in(tab, "Cash %", "90")
+  expect shares(tab) == ["90", "10", "0"]
+  enter_in(tab, "Card %", "4")
+  expect shares(tab) == ["90", "4", "6"]
+  enter_in(tab, "Tag %", "30")
+  expect shares(tab) == ["70", "0", "30"]
+}
+
+test "a number out of range is refused, with the reason" {
+  tab = open_tab("/")
+  enter_in(tab, "Vehicles", each("6001", "-1"))
+  expect tab.is_visible("Vehicles must be from 0 to 6,000.")
+  expect tab.value("Vehicles") == "3000" and tab.is_disabled("Undo")
+}
+
+test "a field that's left blank or unreadable goes back to its number" {
+  tab = open_tab("/")
+  tab.type("Vehicles", each("", "lots", "2.5"))
+  tab.focus("Breaks")
+  expect tab.value("Vehicles") == "3000" and tab.is_disabled("Undo")
+}
+
+test "new traffic reaches the pinned plan only when it's asked for" {
+  tab = open_tab("/")
+  before = text_of(tab, "#pinned")
+  enter_in(tab, "Vehicles", "1,200")
+  expect text_of(tab, "#pinned") == before and tab.is_visible("Not like for like.")
+
+  tab.click("Give it the trial’s")
+  expect text_of(tab, ".tally span:first-child") == "1,200 arrived 1,200 arrived"
+  expect pinned_lanes(tab) == sample_pinned and not tab.is_visible("Not like for like.")
+}
+
+test "breaks count at every booth, and cash drops at cash booths" {
+  tab = open_tab("/")
+  enter_in(tab, "Breaks", "1")
+  enter_in(tab, "Cash drops", "6")
+  expect text_of(tab, ".totals div:last-child dd") == "178 {14 * (0 + 1 + 3) + 2 * (2 + 4)}"
+  expect tab.is_visible("Not like for like.")
+}
+
+test "lanes can be added to the trial alone" {
+  tab = open_tab("/")
+  enter_in(tab, "Lanes", "10")
+  expect trial_lanes(tab) == "{sample_trial} Closed Closed" and pinned_lanes(tab) == sample_pinned
+}
+
+test "a slider shows its effect as it moves, and its whole drag is one step" {
+  tab = open_tab("/")
+  width = tab.bounding_box("Cash % slider").width
+  tab.hover("Cash % slider")
+  tab.pointer_down()
+  tab.point_at("Cash % slider", width, 14.0)
+  expect shares(tab) == ["100", "0", "0"]
+  expect text_of(tab, "#trial [data-lane='7'] .served") == "0"
+
+  // The cards that were squeezed out on the way come back.
+  tab.point_at("Cash % slider", 0.0, 14.0)
+  tab.pointer_up()
+  expect shares(tab) == ["0", "26", "74"]
+  tab.click("Undo")
+  expect shares(tab) == ["23", "26", "51"] and tab.is_disabled("Undo")
+}
+
+test "after a slider is interrupted, what shows is what gets pinned" {
+  tab = open_tab("/")
+  tab.finger_down("Vehicles slider", 48.0, 14.0)
+  tab.finger_move("Vehicles slider", 15.0, 14.0)
+  tab.cancel_touch()
+  shown = text_of(tab, "#trial .tally")
+  tab.click("Pin this plan")
+  expect text_of(tab, "#pinned .tally") == shown
+}
