@@ -1,0 +1,78 @@
+import test_tabs { BoundingBox, css, open_tab }
+import ./helpers { enter_in, overload_one_booth, set_lane, set_lanes, text_of }
+
+with test_tabs
+
+fn middle(box: BoundingBox) -> F64 { box.x + box.width / 2.0 }
+
+test "an overloaded booth's figures match those worked out by hand" {
+  tab = open_tab("/")
+  overload_one_booth(tab)
+
+  // Each driver waits 4 seconds longer than the one before, so the 300th waits 1,196.
+  expect tab.texts(css("#trial .totals dd")) == ["9 min 58 sec", "22"]
+  expect text_of(tab, "#trial .queue-note") == "Worst queue Lane 3’s wait reaches 19 min 56 sec."
+  expect text_of(tab, "#trial .tally") == "300 arrived = 225 served + 75 queued + 0 with no lane"
+  expect text_of(tab, "#trial .served") == "0 0 225 0"
+  expect text_of(tab, "#trial .queued") == "0 0 75 0"
+  expect text_of(tab, "#trial .overflow") == "+{75 - tab.count(css("#trial .worst .car"))}"
+
+  tab.click("Pin this plan")
+  expect text_of(tab, "h1")
+    == "Drivers wait 9 min 58 sec on average, and collectors cross a live lane 22 times a shift"
+
+  // A second cash booth clears the queue, though every third driver waits 4 seconds in lane 3
+  // rather than cut across. The walks come to 10 + 20 + 18 crossings.
+  set_lane(tab, 2, "Cash")
+  expect text_of(tab, "h1")
+    == "The trial plan cuts the average wait by 9 min 57 sec, "
+      + "but adds 26 live-lane crossings a shift"
+  expect text_of(tab, "#trial .queue-note") == "Worst queue Lane 3’s wait reaches 4 sec."
+}
+
+test "cars, crossings and leaders are drawn on the lanes that they're about" {
+  tab = open_tab("/")
+  overload_one_booth(tab)
+  lanes = tab.bounding_boxes(css("#trial .lane"))
+  cars = tab.bounding_boxes(css("#trial .car"))
+  expect (middle(cars[0]) - middle(lanes[2])).abs() < 1.0
+
+  marks = tab.bounding_boxes(css("#trial .riskiest .crossing"))
+  expect marks.filter_map(mark => lanes.find_where(it => (middle(it) - middle(mark)).abs() < 1.0))
+    == [0, 2]
+
+  path = tab.bounding_box(css("#trial .riskiest path"))
+  expect (path.x + path.width - lanes[3].x).abs() < 3.0
+
+  leader = tab.bounding_box(css("#trial .to-queue"))
+  tip = BoundingBox {
+    x: leader.x - 8.0,
+    y: leader.y + leader.height - 1.0,
+    width: 8.0,
+    height: 2.0,
+  }
+
+  expect cars.any(it => it.overlaps(tip))
+}
+
+test "closing every lane strands everyone, and the headline says so" {
+  tab = open_tab("/")
+  enter_in(tab, "Lanes", "4")
+  set_lanes(tab, "Closed Closed Closed Closed")
+  expect text_of(tab, "#trial .tally") == "3,000 arrived = 0 served + 0 queued + 3,000 with no lane"
+  expect text_of(tab, "#trial .stranded-note")
+    == "Nowhere to pay No cash, card or tag lane for 3,000 vehicles."
+  expect text_of(tab, "#trial .walk-note") == "Nobody crosses a live lane."
+  expect tab.count(css("#trial .queue .car, #trial .walk, #trial .queue-note")) == 0
+
+  tab.click("Pin this plan")
+  expect text_of(tab, "h1")
+    == "The trial plan leaves 3,000 drivers with no lane that takes their payment"
+}
+
+test "with no traffic there are no queues, but open lanes are still live" {
+  tab = open_tab("/")
+  enter_in(tab, "Vehicles", "0")
+  expect tab.texts(css("#trial .totals dd")) == ["0 sec", "76"]
+  expect text_of(tab, "#trial .tally") == "0 arrived = 0 served + 0 queued + 0 with no lane"
+}
