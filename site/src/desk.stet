@@ -1,9 +1,11 @@
 // The two plans that lie side by side.
+import json { Json }
 import ./plan { Edit, Plan }
 
 // Other files can't write these fields, so only `pin` and `match_conditions` change the pinned
 // plan.
 pub type Desk { pub readonly pinned: Plan, pub readonly trial: Plan }
+pub Desk is Json
 
 pub fn Desk.new() -> Desk {
   Desk {

@@ -1,4 +1,5 @@
 // A plan is everything that the figures depend on.
+import json { Json }
 import ./traffic { Mix, Payment, Percent, Traffic, VehicleCount }
 
 pub const min_lanes = 4
@@ -11,6 +12,8 @@ pub table Marker | label: Str | meaning: Str            | is_staffed: Bool {
   tag            | "Tag"      | "No staff, tags only"   | false
   closed         | "Closed"   | "Safe to cross"         | false
 }
+
+pub Marker is Json
 
 pub table takes(marker: Marker, payment: Payment) -> Bool {
   :cash | :cash or :card => true
@@ -26,8 +29,10 @@ pub type TripCount = Int where 0 <= it <= max_trips
 
 // The round trips to the building that one collector makes in a shift.
 pub data Shift { breaks: TripCount, cash_drops: TripCount }
+pub Shift is Json
 
 pub data Plan { layout: Layout, traffic: Traffic, shift: Shift }
+pub Plan is Json
 
 // Whether the plans differ in nothing but their lanes, which makes them fair to compare.
 pub fn Plan.has_conditions_of(self, other: Plan) -> Bool {

@@ -1,10 +1,13 @@
 // The plans on the page, and the ways to change them.
+import storage
 import extra/undo
 import ./desk { Desk }
 import ./figures { Figures }
 import ./plan { Edit }
 
-pub var plans = Desk()
+live saved = storage.slot("toll-plaza-desk", Desk(), on.outside_change: forget_history())
+pub live plans = @saved.value
+
 pub var history = undo.History<Desk>.new()
 
 // An edit that's shown but not yet made, while a marker or a slider is being dragged.
@@ -31,22 +34,27 @@ pub fn match_conditions() { take_step(it => it.match_conditions()) }
 pub fn reset() { take_step(it => it = Desk()) }
 
 pub fn step_back() {
-  @history.undo(edit @plans)
-  settle()
+  var next = copy @plans
+  if @history.undo(edit next) { save(next) }
 }
 
 pub fn step_forward() {
-  @history.redo(edit @plans)
-  settle()
+  var next = copy @plans
+  if @history.redo(edit next) { save(next) }
 }
 
 // A step that changes nothing leaves nothing to undo.
 fn take_step(step: fn(edit Desk)) {
-  var next = @plans
+  var next = copy @plans
   step(edit next)
   if next != @plans { @history.record(@plans) }
-  @plans = next
-  settle()
+  save(next)
 }
 
-fn settle() { @previewed = none }
+fn save(next: Desk) {
+  @previewed = none
+  @saved.set(next)
+}
+
+// Once another tab has saved, an Undo here would wipe out its work.
+fn forget_history() { @history.clear() }

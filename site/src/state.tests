@@ -51,3 +51,36 @@ test "choosing the marker that's already there leaves nothing to undo" {
   set_lane(tab, 1, "Cash")
   expect tab.is_disabled("Undo")
 }
+
+test "both plans and their figures outlast a reload" {
+  tab = open_tab("/")
+  tab.click("Pin this plan")
+  set_lane(tab, 4, "Tag")
+  before = text_of(tab, ".panel")
+  tab.reload()
+  expect text_of(tab, ".panel") == before
+}
+
+test "two tabs share the plans, and one can't undo the other's work" {
+  (first, second) = (open_tab("/"), open_tab("/"))
+  set_lane(first, 1, "Tag")
+  set_lane(second, 2, "Card")
+  expect trial_lanes(first) == "Tag Card Card Closed Cash Card Tag Tag"
+  expect first.is_disabled("Undo")
+}
+
+test "saved plans that break a rule give way to the sample" {
+  tab = open_tab("/")
+  set_lane(tab, 1, "Tag")
+  text = tab.stored(:local, "toll-plaza-desk") else panic("nothing was saved")
+  tab.store(:local, "toll-plaza-desk", text.replace(each("51", "3000"), "7000"))
+  tab.reload()
+  expect trial_lanes(tab) == sample_trial
+}
+
+test "the page still works when the browser won't save" {
+  tab = open_tab("/")
+  tab.set_storage_full(true)
+  set_lane(tab, 1, "Tag")
+  expect trial_lanes(tab) == "Tag Cash Card Closed Cash Card Tag Tag"
+}

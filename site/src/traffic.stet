@@ -1,4 +1,5 @@
 // The traffic that the supervisor expects, and the hour of vehicles that stands for it.
+import json { Json }
 import random
 
 pub const ms_per_hour = 3_600_000
@@ -18,9 +19,11 @@ pub type Percent = Int where 0 <= it <= 100
 pub type VehicleCount = Int where 0 <= it <= max_vehicles
 
 pub data Mix { cash: Percent, card: Percent, tag: Percent } where cash + card + tag == 100
+pub Mix is Json
 
 // `vehicles` is how many arrive in the hour.
 pub data Traffic { vehicles: VehicleCount, mix: Mix }
+pub Traffic is Json
 
 pub data Vehicle { arrives_ms: Int, road_lane: Int, payment: Payment }
 
