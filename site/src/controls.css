@@ -17,7 +17,7 @@ h2 { margin: 0; font-size: 0.875rem; line-height: 2.25rem; }
 }
 
 .dial label { font-size: 0.8125rem; font-weight: 400; white-space: nowrap; }
-.dial input { width: 100%; min-width: 0; height: 1.75rem; min-height: 0; accent-color: var(--ink); }
+.dial input { width: 100%; min-width: 0; height: 1.75rem; min-height: 0; --ring: var(--ink); }
 .dial input[inputmode] { padding: 0 0.4rem; text-align: end; font-variant-numeric: tabular-nums; }
 
 @media screen and (width < 66rem) {

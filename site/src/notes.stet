@@ -40,7 +40,9 @@ pub view QueueNote(figures: Figures) {
 
   <SideNote class="queue-note" is_on_left={is_worst_on_left(figures)}>
     <strong>"Worst queue "</strong>
-    "Lane {lane + 1}’s wait reaches "
+    "Drivers in "
+    <span>"lane {lane + 1}"</span>
+    " wait up to "
     <span>"{duration(queue.longest_wait())}."</span>
   </SideNote>
 }

@@ -1,6 +1,6 @@
 .panel { container-type: inline-size; min-width: 0; border-top: 2px solid var(--ink); }
 header { display: flex; align-items: center; gap: 0.25rem; height: 2.75rem; }
-h2 { margin-inline-end: auto; white-space: nowrap; }
+h2 { margin: 0 auto 0 0; white-space: nowrap; }
 .drawing { position: relative; }
 
 .totals { display: grid; grid-template-columns: 9.5rem 1fr; margin: 0 0 0.6rem; }

@@ -11,7 +11,8 @@ test "an overloaded booth's figures match those worked out by hand" {
 
   // Each driver waits 4 seconds longer than the one before, so the 300th waits 1,196.
   expect tab.texts(css("#trial .totals dd")) == ["9 min 58 sec", "22"]
-  expect text_of(tab, "#trial .queue-note") == "Worst queue Lane 3’s wait reaches 19 min 56 sec."
+  expect text_of(tab, "#trial .queue-note")
+    == "Worst queue Drivers in lane 3 wait up to 19 min 56 sec."
   expect text_of(tab, "#trial .tally") == "300 arrived = 225 served + 75 queued + 0 with no lane"
   expect text_of(tab, "#trial .served") == "0 0 225 0"
   expect text_of(tab, "#trial .queued") == "0 0 75 0"
@@ -27,7 +28,7 @@ test "an overloaded booth's figures match those worked out by hand" {
   expect text_of(tab, "h1")
     == "The trial plan cuts the average wait by 9 min 57 sec, "
       + "but adds 26 live-lane crossings a shift"
-  expect text_of(tab, "#trial .queue-note") == "Worst queue Lane 3’s wait reaches 4 sec."
+  expect text_of(tab, "#trial .queue-note") == "Worst queue Drivers in lane 3 wait up to 4 sec."
 }
 
 test "cars, crossings and leaders are drawn on the lanes that they're about" {
