@@ -1,6 +1,7 @@
 // The column of controls beside the trial plan.
 import widgets/toasts
 import ./arranging { Tray }
+import ./replay { Replay }
 import ./settings { Setting }
 import ./state
 
@@ -22,6 +23,10 @@ pub view Controls() {
       <h2>"A collector’s trips in a shift"</h2>
       <Dial setting={:breaks}/>
       <Dial setting={:cash_drops}/>
+    </section>
+    <section>
+      <h2>"Watch the queues build"</h2>
+      <Replay/>
     </section>
   </aside>
 }

@@ -4,20 +4,27 @@ import ./queues { Flow }
 import ./traffic { Payment, Vehicle, ms_per_hour }
 import ./walks { Walk }
 
-pub data Figures { plan: Plan, flow: Flow, walks: List<Walk> }
+pub const whole_hour = 60
+pub type Minute = Int where 0 <= it <= whole_hour
+
+pub data Figures { plan: Plan, arrived: Int, flow: Flow, walks: List<Walk> }
 
 // What two plans are compared by. `wait` is the average in seconds, and `crossings` is for a shift.
 pub data Score { wait: Int, crossings: Int, stranded: Int }
 
 // `uses nothing` has the compiler rule out the clock, chance and storage, so the same plan always
 // gives the same figures.
-pub fn Figures.new(plan: Plan) -> Figures uses nothing {
+pub fn Figures.new(plan: Plan, minute: Minute = whole_hour) -> Figures uses nothing {
   claim result.plan == plan
-  claim result.flow.served() + result.flow.queued() + result.flow.stranded == plan.traffic.vehicles
+  claim result.flow.served() + result.flow.queued() + result.flow.stranded == result.arrived
+  claim if minute == whole_hour { result.arrived == plan.traffic.vehicles }
 
+  arrived = (plan.traffic.vehicles * minute).ceil_div(whole_hour)
+  count_at_ms = minute * ms_per_hour / whole_hour
   Figures {
     plan,
-    flow: queues.run(plan.layout, plan.traffic.arrivals(), ms_per_hour),
+    arrived,
+    flow: queues.run(plan.layout, plan.traffic.arrivals()[..arrived], count_at_ms),
     walks: walks.to_booths(plan.layout, plan.shift),
   }
 }

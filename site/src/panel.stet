@@ -1,14 +1,19 @@
 // One plan as a newspaper graphic, with its main figures above the drawing.
-import ./figures { Figures, Score }
+import ./figures { Figures, Score, whole_hour }
 import ./footpaths { Footpaths }
 import ./geometry { Road }
 import ./notes
 import ./plaza { Plaza }
 import ./queues { Flow }
+import ./replay
 import ./wording { duration }
 
 // `markers` is laid over the drawing.
 pub view Panel(title: Str, figures: Figures, buttons: view(), markers: view(), ...section) {
+  // The totals are always the whole hour's, while the drawing follows the replay.
+  live shown = if replay.minute == whole_hour { figures } else { Figures(figures.plan, minute: replay.minute) }
+  live layout = figures.plan.layout
+
   <section class="panel" aria-label={title} ...>
     <header>
       <h2>{title}</h2>
@@ -16,16 +21,16 @@ pub view Panel(title: Str, figures: Figures, buttons: view(), markers: view(), .
     </header>
     <Totals score={figures.score()}/>
     <div class="drawing">
-      <Plaza layout={figures.plan.layout} flow={figures.flow} label="The plaza from above">
-        <Footpaths road={Road { lane_count: figures.plan.layout.size }} all_walks={figures.walks}/>
-        <notes.Leaders figures={figures}/>
+      <Plaza layout={@layout} flow={@shown.flow}>
+        <Footpaths road={Road { lane_count: @layout.size }} all_walks={figures.walks}/>
+        <notes.Leaders figures={@shown}/>
       </Plaza>
-      <notes.QueueNote figures={figures}/>
-      <notes.StrandedNote figures={figures}/>
+      <notes.QueueNote figures={@shown}/>
+      <notes.StrandedNote figures={@shown}/>
       markers()
     </div>
     <notes.WalkNote figures={figures}/>
-    <Tally arrived={figures.plan.traffic.vehicles} flow={figures.flow}/>
+    <Tally arrived={@shown.arrived} flow={@shown.flow}/>
   </section>
 }
 
@@ -38,6 +43,7 @@ view Totals(score: Score) {
 
 view Tally(arrived: Int, flow: Flow) {
   <p class="tally">
+    if replay.minute < whole_hour { "At {replay.minute} min: " }
     <span><b>{arrived.with_commas()}</b>" arrived"</span>
     " = "
     <span><b>{flow.served().with_commas()}</b>" served"</span>

@@ -4,10 +4,10 @@ import ./plan { Marker }
 import ./queues { Flow, Queue }
 
 // `children` is drawn on top, in the same units.
-pub view Plaza(layout: [Marker], flow: Flow, label: Str, children: view()) {
+pub view Plaza(layout: [Marker], flow: Flow, children: view()) {
   live road = Road { lane_count: layout.size }
 
-  <svg viewBox="0 0 {geometry.width} {geometry.height}" role="img" aria-label={label}>
+  <svg viewBox="0 0 {geometry.width} {geometry.height}" role="img" aria-label={describe(flow)}>
     for lane, marker in layout key lane {
       <path class="pavement" class.closed={marker == :closed} d={@road.outline(lane)}/>
     }
@@ -23,6 +23,15 @@ pub view Plaza(layout: [Marker], flow: Flow, label: Str, children: view()) {
     }
     children()
   </svg>
+}
+
+fn describe(flow: Flow) -> Text {
+  var words = "The plaza from above."
+  for lane, queue in flow.queues {
+    words.add(" Lane {lane + 1}: {queue.served} served, {queue.queued} queued.")
+  }
+
+  words
 }
 
 fn row_y(row: Int) -> F64 { road_end_y + 15.0 + 16.0 * F64(row) }

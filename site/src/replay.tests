@@ -1,0 +1,29 @@
+import test_tabs { css, open_tab, wait }
+import ./helpers { overload_one_booth, text_of }
+
+with test_tabs
+
+test "partway through, the drawing counts what has arrived and the totals keep the hour" {
+  tab = open_tab("/")
+  overload_one_booth(tab)
+  tab.type("Minute of the hour", "4")
+  expect text_of(tab, "#trial .tally")
+    == "At 4 min: 20 arrived = 15 served + 5 queued + 0 with no lane"
+  expect tab.count(css("#trial .car")) == 5
+  expect tab.texts(css("#trial .totals dd")) == ["9 min 58 sec", "22"]
+}
+
+test "the hour plays from its start, can be paused, and ends where it began" {
+  tab = open_tab("/")
+  before = text_of(tab, ".panel")
+  tab.click("Play")
+  wait(1550ms)
+  tab.click("Pause")
+  wait(5s)
+  expect tab.value("Minute of the hour") == "10"
+
+  tab.type("Minute of the hour", "55")
+  tab.click("Play")
+  wait(1s)
+  expect tab.is_visible("Play") and text_of(tab, ".panel") == before
+}
