@@ -29,11 +29,13 @@ pub fn Figures.new(plan: Plan, minute: Minute = whole_hour) -> Figures uses noth
   }
 }
 
-pub fn Figures.score(self) -> Score {
+pub fn Figures.score(self) -> Score { Score(@flow, @walks) }
+
+pub fn Score.new(flow: Flow, all_walks: [Walk]) -> Score {
   Score {
-    wait: @flow.average_wait(),
-    crossings: @walks.sum(it => it.crossings()),
-    stranded: @flow.stranded,
+    wait: flow.average_wait(),
+    crossings: all_walks.sum(it => it.crossings()),
+    stranded: flow.stranded,
   }
 }
 
