@@ -8,6 +8,7 @@ import ./headline
 import ./markers { FixedMarkers }
 import ./panel { Panel }
 import ./state
+import ./suggestions { Suggestions }
 import ./toolbar { Toolbar }
 
 type Shortcut = undo | redo
@@ -36,6 +37,7 @@ view Page() {
       <Plans/>
       <Controls/>
     </div>
+    <Suggestions/>
     <arranging.DraggedMarker/>
     <toasts.ToastList/>
   </main>

@@ -1,6 +1,8 @@
 .marker-row { position: absolute; display: flex; height: 9.4%; }
 .marker-row > :global(*) { flex: 1 1 0; min-width: 0; padding-inline: 0.6cqw; }
 
+.strip { display: grid; grid-auto-flow: column; grid-auto-columns: 1.4rem; gap: 2px; height: 1.4rem; }
+
 .token {
   container-type: inline-size;
   display: flex;

@@ -34,3 +34,10 @@ pub view FixedMarkers(layout: [Marker]) {
     for lane, marker in layout key lane { <div><Token marker={marker}/></div> }
   </MarkerRow>
 }
+
+// A whole layout in miniature.
+pub view Strip(layout: [Marker]) {
+  <div class="strip">
+    for lane, marker in layout key lane { <Token marker={marker}/> }
+  </div>
+}

@@ -51,6 +51,7 @@ pub type LaneCount = Int where min_lanes <= it <= max_lanes
 pub type Edit =
   | place(marker: Marker, lane: Int)
   | swap(from: Int, to: Int)
+  | arrange(Layout)
   | lane_count(LaneCount)
   | vehicles(VehicleCount)
   | share(payment: Payment, percent: Percent)
@@ -62,6 +63,7 @@ pub fn Plan.edited(take self, change: Edit) -> Plan {
   match change {
     :place(marker, lane) => if @has_lane(lane) { @layout[lane] = marker }
     :swap(from, to) => if @has_lane(from) and @has_lane(to) { @layout.swap(from, to) }
+    :arrange(layout) => @layout = layout
     :lane_count(count) => @layout = List.filled_by(count, i => @layout.get(i) else Marker.closed)
     :vehicles(count) => @traffic.vehicles = count
     :share(payment, percent) => @traffic.mix = @traffic.mix.with_share(payment, percent)
