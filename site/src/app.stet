@@ -1,6 +1,7 @@
 import icons { Icon }
 import widgets/shortcuts
 import widgets/toasts
+import widgets/tooltips
 import ./arranging
 import ./controls { Controls }
 import ./hand
@@ -40,6 +41,7 @@ view Page() {
     <Suggestions/>
     <arranging.DraggedMarker/>
     <toasts.ToastList/>
+    <tooltips.Tooltips/>
   </main>
 }
 

@@ -1,6 +1,7 @@
 // Other layouts for the trial plan's traffic, which are searched for in the background.
 import fields
 import extra/data_table
+import ./chart { Chart }
 import ./frontier { Candidate }
 import ./markers { Strip }
 import ./search { Search }
@@ -40,7 +41,10 @@ pub view Suggestions() {
       }
     </p>
     <div class="findings">
-      if @findings is some(findings) { <Shortlist candidates={findings.shortlist}/> }
+      if @findings is some(findings) {
+        <Chart candidates={findings.shortlist}/>
+        <Shortlist candidates={findings.shortlist}/>
+      }
     </div>
   </section>
 }
