@@ -25,3 +25,11 @@ h1 {
   .lead p { min-height: 3lh; }
   h1 { min-height: 4lh; }
 }
+
+@media print {
+  main { padding: 0; print-color-adjust: exact; }
+  main :global(:is(aside, #suggestions, button:not(.movable))) { display: none !important; }
+  .lead, .spread { grid-template-columns: 1fr 1fr; }
+  .lead p { grid-column: span 2; min-height: 0; }
+  .lead p:not(.caution) { display: none; }
+}

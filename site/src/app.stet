@@ -7,6 +7,7 @@ import ./controls { Controls }
 import ./hand
 import ./headline
 import ./markers { FixedMarkers }
+import ./method { Method }
 import ./panel { Panel }
 import ./state
 import ./suggestions { Suggestions }
@@ -39,6 +40,7 @@ view Page() {
       <Controls/>
     </div>
     <Suggestions/>
+    <Method/>
     <arranging.DraggedMarker/>
     <toasts.ToastList/>
     <tooltips.Tooltips/>

@@ -35,3 +35,10 @@ test "the first headline states the samples' trade-off" {
     "spares collectors {pinned - trial} live-lane crossings a shift, but",
   )
 }
+
+test "a printout has both plans and the small print, without the controls" {
+  tab = open_tab("/")
+  tab.set_printing(true)
+  expect tab.texts(css(".token")).size == 16 and tab.is_visible("The queues.")
+  expect not tab.is_visible("Pin this plan")
+}

@@ -3,7 +3,7 @@ import ./plan { Marker, takes }
 import ./traffic { Vehicle, road_lanes }
 
 // A driver only cuts across the plaza if that saves this much waiting for each lane that she cuts.
-const reluctance_ms = 18_000
+pub const reluctance_ms = 18_000
 
 pub data Queue {
   served: Int = 0,

@@ -15,6 +15,7 @@ pub view Toolbar() {
     <Tool label="Reset to sample" disabled={state.plans == Desk()} on.click={state.reset()}>
       <Icon name={icons.rotate_ccw}/>
     </Tool>
+    <Tool label="Print" on.click={Window.print()}><Icon name={icons.printer}/></Tool>
   </header>
 }
 

@@ -1,0 +1,28 @@
+// The small print, which says how to read the drawings and where the figures come from.
+import ./queues { reluctance_ms }
+import ./traffic { Payment }
+
+pub view Method() {
+  <footer>
+    <p>
+      <strong>"The drawings. "</strong>
+      "Traffic runs down the page. Each small car is one vehicle that’s still queued, and a number "
+      "at the top of a lane counts those farther back. Each dotted line is one collector’s walk, "
+      "with a circle on every live lane that it crosses. Color marks the lane with the longest "
+      "wait, and the walk with the most crossings."
+    </p>
+    <p>
+      <strong>"The queues. "</strong>
+      "The hour starts with an empty plaza. Paying takes {Payment.cash.seconds} seconds in cash, "
+      "{Payment.card.seconds} by card and {Payment.tag.seconds} by tag. Drivers pick the quickest "
+      "lane that takes their payment, but count each lane that they’d cut across as "
+      "{reluctance_ms / 1000} seconds. The average includes the whole wait of those still queued."
+    </p>
+    <p>
+      <strong>"The walks. "</strong>
+      "Every collector walks to the building and back for each break, and those in cash booths for "
+      "each cash drop too. Any open lane is live, however quiet, and nobody crosses their own. The "
+      "plaza and its rates are invented, so use the figures to compare plans and not to forecast."
+    </p>
+  </footer>
+}
