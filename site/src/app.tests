@@ -1,4 +1,5 @@
-import test_tabs { css, open_tab }
+import test_tabs { css, open_tab, wait }
+import ./helpers { enter_in }
 
 with test_tabs
 
@@ -41,4 +42,19 @@ test "a printout has both plans and the small print, without the controls" {
   tab.set_printing(true)
   expect tab.texts(css(".token")).size == 16 and tab.is_visible("The queues.")
   expect not tab.is_visible("Pin this plan")
+}
+
+test "the widest plaza fits a phone, a tablet and a laptop" {
+  tab = open_tab("/")
+  tab.resize(each(360, 760, 1100), 800)
+  enter_in(tab, "Lanes", "10")
+  enter_in(tab, "Vehicles", "60")
+  wait(1s)
+  expect tab.count(css(".strip")) > 0
+  expect not tab.overflows_horizontally(css("html, .shortlist, .shortlist td"))
+}
+
+test "nothing that someone does at random breaks the page" {
+  set_time_limit(120s)
+  open_tab("/").run_random_steps(40)
 }

@@ -4,7 +4,7 @@
 .slot { flex: none; width: 3rem; height: 2.75rem; border-radius: 4px; }
 
 .tray { display: grid; grid-template-columns: 1fr 1fr; gap: 0.6rem 0.25rem; margin-bottom: 0.9rem; }
-.tray button { display: flex; align-items: center; gap: 0.4rem; text-align: start; white-space: normal; }
+.tray button { display: flex; align-items: center; justify-content: start; gap: 0.4rem; text-align: start; white-space: normal; }
 .tray small { color: var(--gray); font-size: 0.72rem; line-height: 1.15; }
 .tray [aria-pressed="true"] .slot { outline: 2px solid var(--spot); outline-offset: 2px; }
 

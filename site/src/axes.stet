@@ -5,7 +5,7 @@ import ./geometry { Point }
 pub const left = 64.0
 pub const right = 540.0
 pub const top = 40.0
-pub const bottom = 356.0
+pub const bottom = 452.0
 
 const wait_marks: List<Int> = [0, 10, 30, 120, 600, 1800, 7200, 18_000, 54_000]
 const crossing_steps: List<Int> = [5, 10, 25, 50, 100, 250, 500]

@@ -16,15 +16,18 @@ pub view Chart(candidates: [Candidate]) {
     @pinned.stranded == 0 and state.pinned.plan.has_conditions_of(state.trial.plan)
   live scale = Axes.fitting(candidates.map(it => it.score) + [@trial, @pinned])
 
-  <svg viewBox="0 0 560 404" role="img" aria-label="The listed layouts, by crossings and wait">
+  <svg viewBox="0 0 560 500" role="img" aria-label="The listed layouts, by crossings and wait">
     <Grid scale={@scale}/>
     if not candidates.is_empty() {
       <path class="curve" d={polyline(candidates.map(it => @scale.point(it.score)))}/>
     }
     for candidate in candidates key candidate.score.crossings {
       point = @scale.point(candidate.score)
+
+      // The list has a button for each of these, for those who use the keys.
       <circle
         class="candidate"
+        role="presentation"
         cx={point.x}
         cy={point.y}
         r="4.5"

@@ -4,12 +4,12 @@ p { margin: 0.25rem 0 1rem; color: var(--gray); font: 1rem / 1.3 var(--font-seri
 
 .findings {
   display: grid;
-  grid-template-columns: repeat(2, minmax(0, 1fr));
+  grid-template-columns: minmax(0, 1fr) minmax(37rem, 1fr);
   align-items: start;
   gap: 1.5rem 2.5rem;
 }
 
-.shortlist { max-height: 32rem; }
+.shortlist { max-height: 36rem; }
 .shortlist :global(td) { height: auto; padding-block: 0.2rem; }
 .shortlist :global(tr:has(.on-trial)) { --row-background: var(--selected); }
 

@@ -60,7 +60,7 @@ view Shortlist(candidates: List<Candidate>) {
   })
 
   live columns = [
-    data_table.column("layout", "Lanes, from the building", has_data: false),
+    data_table.column("layout", "Lanes, from the building", width: 264, has_data: false),
     data_table.column("crossings", "Crossings"),
     data_table.column("wait", "Average wait"),
     data_table.actions_column("Try it", width: 84),
@@ -80,7 +80,7 @@ view Shortlist(candidates: List<Candidate>) {
             class="small"
             class.on-trial={is_on_trial}
             aria-label="Try the layout with {row.crossings} crossings"
-            disabled={is_on_trial}
+            aria-current={is_on_trial}
             on.click={state.apply(:arrange(layout))}
           >
             if is_on_trial { "On trial" } else { "Try" }
