@@ -17,7 +17,7 @@ h1 {
   .lead, .spread { grid-template-columns: 1fr 1fr; }
   .lead > * { grid-column: 1 / -1; }
   .lead p { min-height: 2lh; }
-  h1 { min-height: 3lh; font-size: clamp(1.4rem, 4vw, 2.4rem); }
+  h1 { font-size: max(1.3rem, 3vw); }
 }
 
 @media screen and (width < 44rem) {

@@ -20,6 +20,10 @@ h2 { margin: 0; font-size: 0.875rem; line-height: 2.25rem; }
 .dial input { width: 100%; min-width: 0; height: 1.75rem; min-height: 0; --ring: var(--ink); }
 .dial input[inputmode] { padding: 0 0.4rem; text-align: end; font-variant-numeric: tabular-nums; }
 
+@media screen and (46rem <= width < 60rem) {
+  section:nth-child(-n + 2) { grid-row: span 2; }
+}
+
 @media screen and (width < 66rem) {
   aside { grid-column: 1 / -1; }
 }

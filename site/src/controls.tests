@@ -44,6 +44,10 @@ test "breaks count at every booth, and cash drops at cash booths" {
   tab = open_tab("/")
   enter_in(tab, "Breaks", "1")
   enter_in(tab, "Cash drops", "6")
+  expect tab.texts(css(".conditions")) == [
+    "23% cash, 26% card, 51% tag. 3 breaks and 2 cash drops a shift.",
+    "23% cash, 26% card, 51% tag. 1 break and 6 cash drops a shift.",
+  ]
   expect text_of(tab, ".totals div:last-child dd") == "178 {14 * (0 + 1 + 3) + 2 * (2 + 4)}"
   expect tab.is_visible("Not like for like.")
 }

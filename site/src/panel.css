@@ -3,17 +3,18 @@ header { display: flex; align-items: center; gap: 0.25rem; height: 2.75rem; }
 h2 { margin: 0 auto 0 0; white-space: nowrap; }
 .drawing { position: relative; }
 
-.totals { display: grid; grid-template-columns: 9.5rem 1fr; margin: 0 0 0.6rem; }
+.totals { display: grid; grid-template-columns: 10.75rem 1fr; margin: 0 0 0.6rem; }
 .totals dt { color: var(--gray); font-size: 0.75rem; line-height: 1.2; }
 .totals dd { margin: 0; font-size: 1.375rem; font-weight: 700; line-height: 1.2; }
 
 .tally {
-  margin-top: 0.5rem;
+  margin: 0.5rem 0 0;
   padding-top: 0.4rem;
   border-top: 1px solid var(--rule);
   color: var(--gray);
   font-size: 0.8125rem;
 }
 
+.conditions { margin: 0; color: var(--gray); font-size: 0.75rem; }
 .tally span { white-space: nowrap; }
 .tally span:not(.spot) b { color: var(--ink); }

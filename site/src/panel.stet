@@ -3,10 +3,12 @@ import ./figures { Figures, Score, whole_hour }
 import ./footpaths { Footpaths }
 import ./geometry { Road }
 import ./notes
+import ./plan { Shift }
 import ./plaza { Plaza }
 import ./queues { Flow }
 import ./replay
-import ./wording { duration }
+import ./traffic { Mix }
+import ./wording { counted, duration }
 
 // `markers` is laid over the drawing.
 pub view Panel(title: Str, figures: Figures, buttons: view(), markers: view(), ...section) {
@@ -31,6 +33,7 @@ pub view Panel(title: Str, figures: Figures, buttons: view(), markers: view(), .
     </div>
     <notes.WalkNote figures={figures}/>
     <Tally arrived={@shown.arrived} flow={@shown.flow}/>
+    <Conditions mix={figures.plan.traffic.mix} shift={figures.plan.shift}/>
   </section>
 }
 
@@ -51,5 +54,12 @@ view Tally(arrived: Int, flow: Flow) {
     <span><b>{flow.queued().with_commas()}</b>" queued"</span>
     " + "
     <span class.spot={flow.stranded > 0}><b>{flow.stranded.with_commas()}</b>" with no lane"</span>
+  </p>
+}
+
+view Conditions(mix: Mix, shift: Shift) {
+  <p class="conditions">
+    "{mix.cash}% cash, {mix.card}% card, {mix.tag}% tag. "
+    "{counted(shift.breaks, "break")} and {counted(shift.cash_drops, "cash drop")} a shift."
   </p>
 }

@@ -6,6 +6,7 @@ p { margin: 0.25rem 0 1rem; color: var(--gray); font: 1rem / 1.3 var(--font-seri
   display: grid;
   grid-template-columns: minmax(0, 1fr) minmax(37rem, 1fr);
   align-items: start;
+  min-height: 30rem;
   gap: 1.5rem 2.5rem;
 }
 
