@@ -34,7 +34,8 @@ fn compare(pinned: Score, trial: Score) -> Text {
   waiting = wait_clause(trial.wait - pinned.wait)
   match verdict(pinned, trial) {
     :strands => "leaves {counted(trial.stranded, "driver")} with no lane that takes their payment"
-    :rescues => "finds a lane for the {counted(pinned.stranded, "driver")} with nowhere to pay"
+    :rescues =>
+      "has a lane for everyone, while the pinned one strands {counted(pinned.stranded, "driver")}"
     :level => "comes out even, on waiting and on live-lane crossings"
     :safer_but_slower => "{walking}, but {waiting}"
     :faster_but_riskier => "{waiting}, but {walking}"
@@ -52,5 +53,5 @@ fn crossings_clause(change: Int) -> Text {
 fn wait_clause(change: Int) -> Text {
   if change == 0 { return "leaves the average wait as it was" }
   if change < 0 { return "cuts the average wait by {duration(-change)}" }
-  "keeps the average driver waiting {duration(change)} longer"
+  "costs the average driver {duration(change)} more"
 }

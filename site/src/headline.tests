@@ -7,7 +7,7 @@ fn against_usual(wait: Int, crossings: Int, stranded: Int = 0) -> Text {
 test "a trade-off gives the gain and then its price" {
   expect against_usual(165, 20)
     == "spares collectors 30 live-lane crossings a shift, "
-      + "but keeps the average driver waiting 1 min 5 sec longer"
+      + "but costs the average driver 1 min 5 sec more"
   expect against_usual(90, 56)
     == "cuts the average wait by 10 sec, but adds 6 live-lane crossings a shift"
 }
@@ -25,5 +25,5 @@ test "a plan that's simply better, worse or level has no but" {
 test "stranded drivers come before any other news" {
   expect against_usual(0, 0, stranded: 1) == "leaves 1 driver with no lane that takes their payment"
   expect compare(Score { wait: 0, crossings: 0, stranded: 1500 }, usual)
-    == "finds a lane for the 1,500 drivers with nowhere to pay"
+    == "has a lane for everyone, while the pinned one strands 1,500 drivers"
 }
