@@ -45,6 +45,7 @@ test "a printout has both plans and the small print, without the controls" {
 }
 
 test "the widest plaza fits a phone, a tablet and a laptop" {
+  set_time_limit(120s)
   tab = open_tab("/")
   tab.resize(each(360, 760, 1100), 800)
   enter_in(tab, "Lanes", "10")

@@ -25,7 +25,7 @@ task find_layouts {
   // A slider that's still moving would only start the search again.
   await sleep(300ms)
   var search = Search(@lane_count, @traffic, @shift)
-  while search.advance(20) { await sleep(1ms) }
+  while search.advance(10) { await sleep(1ms) }
   @findings = Findings { shortlist: search.best.shortlist(), tried: search.tried_count() }
 }
 

@@ -26,3 +26,13 @@ test "suggestions go as soon as the plaza changes, and come back for the new one
   wait(1s)
   expect tab.has_text(css("#suggestions"), "among 1,024 layouts")
 }
+
+test "the search finishes on the largest plaza, in the heaviest traffic" {
+  set_time_limit(120s)
+  tab = open_tab("/")
+  enter_in(tab, "Lanes", "10")
+  enter_in(tab, "Vehicles", "6000")
+  expect tab.count(css(".strip")) == 0
+  wait(2s)
+  expect tab.count(css(".strip")) > 0
+}
