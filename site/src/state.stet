@@ -5,7 +5,7 @@ import ./desk { Desk }
 import ./figures { Figures }
 import ./plan { Edit }
 
-live saved = storage.slot("toll-plaza-desk", Desk(), on.outside_change: forget_history())
+live saved = storage.slot("toll-plaza-desk", Desk(), on.outside_change: follow_other_tab())
 pub live plans = @saved.value
 
 pub var history = undo.History<Desk>.new()
@@ -57,4 +57,7 @@ fn save(next: Desk) {
 }
 
 // Once another tab has saved, an Undo here would wipe out its work.
-fn forget_history() { @history.clear() }
+fn follow_other_tab() {
+  @history.clear()
+  @previewed = none
+}
