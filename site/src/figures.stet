@@ -18,6 +18,13 @@ pub fn Figures.new(plan: Plan, minute: Minute = whole_hour) -> Figures uses noth
   claim result.plan == plan
   claim result.flow.served() + result.flow.queued() + result.flow.stranded == result.arrived
   claim if minute == whole_hour { result.arrived == plan.traffic.vehicles }
+  claim every lane in 0..plan.layout.size {
+    if plan.layout[lane] == :closed { result.flow.queues[lane] == queues.Queue {} }
+  }
+
+  claim every walk in result.walks {
+    every lane in walk.crossed { plan.layout[lane] != :closed }
+  }
 
   arrived = (plan.traffic.vehicles * minute).ceil_div(whole_hour)
   count_at_ms = minute * ms_per_hour / whole_hour

@@ -26,6 +26,10 @@ pub fn to_booths(layout: [Marker], shift: Shift) -> List<Walk> {
     walk.crossed.size == layout[..walk.booth].count(it => it != :closed)
   }
 
+  claim every walk in result {
+    every i in 1..walk.crossed.size { walk.crossed[i - 1] < walk.crossed[i] }
+  }
+
   var walks = List<Walk>()
   var live_lanes = List<Int>()
   for lane, marker in layout {

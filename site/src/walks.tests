@@ -21,3 +21,12 @@ test "no walk is the riskiest if nobody crosses a live lane" {
   expect riskiest(to_booths([:closed, :cash, :tag], shift)) is none
   expect riskiest(to_booths([:tag, :tag], shift)) is none
 }
+
+test "closing a lane never adds to the crossings" (layout: List<Marker>, trips: Shift) {
+  before = to_booths(layout, trips).sum(it => it.crossings())
+  for lane in 0..layout.size {
+    var closed = copy layout
+    closed[lane] = :closed
+    expect to_booths(closed, trips).sum(it => it.crossings()) <= before
+  }
+}
