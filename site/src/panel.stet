@@ -13,7 +13,11 @@ import ./wording { counted, duration }
 // `markers` is laid over the drawing.
 pub view Panel(title: Str, figures: Figures, buttons: view(), markers: view(), ...section) {
   // The totals are always the whole hour's, while the drawing follows the replay.
-  live shown = if replay.minute == whole_hour { figures } else { Figures(figures.plan, minute: replay.minute) }
+  live shown = if replay.minute == whole_hour {
+    figures
+  } else {
+    Figures(figures.plan, minute: replay.minute)
+  }
   live layout = figures.plan.layout
 
   <section class="panel" aria-label={title} ...>

@@ -44,6 +44,8 @@ test "cars, crossings and leaders are drawn on the lanes that they're about" {
 
   path = tab.bounding_box(css("#trial .riskiest path"))
   expect (path.x + path.width - lanes[3].x).abs() < 3.0
+  expect (middle(tab.bounding_box(css("#trial .to-walk"))) - lanes[3].x).abs() < 1.0
+  expect (tab.bounding_box(css("#trial .pavement.closed")).x - lanes[1].x).abs() < 3.0
 
   leader = tab.bounding_box(css("#trial .to-queue"))
   tip = BoundingBox {
