@@ -36,7 +36,9 @@ pub view MovableMarkers() {
     for lane, marker in @layout key lane {
       <div class="lane">
         <LaneMenu lane={lane} marker={marker}/>
-        if hand.held is some(held) and not hand.drag.is_lifted { <Target lane={lane} marker={held.marker}/> }
+        if hand.held is some(held) and not hand.drag.is_lifted {
+          <Target lane={lane} marker={held.marker}/>
+        }
       </div>
     }
   </MarkerRow>
@@ -74,7 +76,11 @@ view Target(lane: Int, marker: Marker) {
 
 pub view DraggedMarker() {
   if hand.held is some(held) and hand.drag.is_lifted {
-    <div class="slot dragged" style.left="{hand.drag.pointer.x}px" style.top="{hand.drag.pointer.y}px">
+    <div
+      class="slot dragged"
+      style.left="{hand.drag.pointer.x}px"
+      style.top="{hand.drag.pointer.y}px"
+    >
       <Token marker={held.marker}/>
     </div>
   }

@@ -11,7 +11,9 @@ pub view Footpaths(road: Road, all_walks: [Walk]) {
     y = footpath_y(row, all_walks.size)
     <g class="walk" class.riskiest={@riskiest == walk} data-booth={walk.booth + 1}>
       <path d="M {@door_x} {y} H {road.edge_x(walk.booth) - 5.0} q 5 0 5 -5 V {booth_y + 10.0}"/>
-      for lane in walk.crossed { <circle class="crossing" cx={road.middle_x(lane)} cy={y} r="3"/> }
+      for lane in walk.crossed {
+        <circle class="crossing" cx={road.middle_x(lane)} cy={y} r="3"/>
+      }
     </g>
   }
 }

@@ -11,7 +11,8 @@ const shelf_width = 132.0
 
 fn road_of(figures: Figures) -> Road { Road { lane_count: figures.plan.layout.size } }
 
-// The worst queue's note takes the nearer side of the road, which leaves the other for the stranded.
+// The worst queue's note takes the nearer side of the road, which leaves the other for the
+// stranded.
 fn is_worst_on_left(figures: Figures) -> Bool {
   (figures.flow.worst_lane() else 0) * 2 < figures.plan.layout.size
 }
@@ -23,7 +24,11 @@ pub view Leaders(figures: Figures) {
     // The line goes to a car that's well below the note, or to the booth if the queue has cleared.
     cars = @road.queue(lane, figures.flow.queues[lane].queued)
     y = cars.last_where(it => it.y > shelf_y + 45.0)?.y else booth_y
-    (start_x, gap) = if is_worst_on_left(figures) { (shelf_width / 2.0, -9.0) } else { (geometry.width - shelf_width / 4.0, 9.0) }
+    (start_x, gap) = if is_worst_on_left(figures) {
+      (shelf_width / 2.0, -9.0)
+    } else {
+      (geometry.width - shelf_width / 4.0, 9.0)
+    }
     end_x = @road.middle_x(lane, y: y) + gap
     <path class="leader to-queue" d="M {start_x} {shelf_y} Q {start_x} {y} {end_x} {y}"/>
   }
@@ -49,6 +54,7 @@ pub view QueueNote(figures: Figures) {
 
 pub view StrandedNote(figures: Figures) {
   if figures.flow.stranded == 0 { return }
+
   payments = either(figures.refused_payments().map(it => "{it.name}"))
 
   <SideNote class="stranded-note" is_on_left={not is_worst_on_left(figures)}>

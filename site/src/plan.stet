@@ -10,7 +10,7 @@ pub table Marker | label: Str | meaning: Str            | is_staffed: Bool {
   cash           | "Cash"     | "Staffed, cash or card" | true
   card           | "Card"     | "Staffed, cards only"   | true
   tag            | "Tag"      | "No staff, tags only"   | false
-  closed         | "Closed"   | "Carries no traffic"         | false
+  closed         | "Closed"   | "Carries no traffic"    | false
 }
 
 pub Marker is Json

@@ -56,7 +56,9 @@ view Gate(road: Road, lane: Int, marker: Marker) {
       }
       :tag => <path class="arrows" d="M {@span / 2.0 - 6.0} 10 l 6 5 l 6 -5 m -12 6 l 6 5 l 6 -5"/>
       :closed => {
-        for cone in 1..=3 { <path class="cone" d="M {@span * F64(cone) / 4.0} -6 l 4 10 h -8 Z"/> }
+        for cone in 1..=3 {
+          <path class="cone" d="M {@span * F64(cone) / 4.0} -6 l 4 10 h -8 Z"/>
+        }
       }
     }
   </g>

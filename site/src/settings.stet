@@ -2,14 +2,14 @@
 import ./plan { Edit, LaneCount, Plan, TripCount, max_lanes, max_trips, min_lanes }
 import ./traffic { Percent, VehicleCount, max_vehicles }
 
-pub table Setting | label: Str | least: Int | most: Int {
-  vehicles | "Vehicles" | 0 | max_vehicles
-  cash | "Cash %" | 0 | 100
-  card | "Card %" | 0 | 100
-  tag | "Tag %" | 0 | 100
-  breaks | "Breaks" | 0 | max_trips
-  cash_drops | "Cash drops" | 0 | max_trips
-  lanes | "Lanes" | min_lanes | max_lanes
+pub table Setting | label: Str   | least: Int | most: Int {
+  vehicles        | "Vehicles"   | 0          | max_vehicles
+  cash            | "Cash %"     | 0          | 100
+  card            | "Card %"     | 0          | 100
+  tag             | "Tag %"      | 0          | 100
+  breaks          | "Breaks"     | 0          | max_trips
+  cash_drops      | "Cash drops" | 0          | max_trips
+  lanes           | "Lanes"      | min_lanes  | max_lanes
 }
 
 pub fn Setting.value_in(self, current: Plan) -> Int {
