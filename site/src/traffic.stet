@@ -61,6 +61,7 @@ pub proof fn typing_a_mix_gives_it(before: Mix, wanted: Mix) {
 // How many vehicles pay this way. Rounding the running totals, and not each share, loses none.
 pub fn Traffic.paying(self, payment: Payment) -> Int {
   claim if @mix.share(payment) == 0 { result == 0 }
+  claim -100 < result * 100 - @vehicles * @mix.share(payment) < 100
 
   cash = (@vehicles * @mix.cash + 50) / 100
   cash_or_card = (@vehicles * (@mix.cash + @mix.card) + 50) / 100
@@ -74,6 +75,12 @@ pub fn Traffic.paying(self, payment: Payment) -> Int {
 // The hour's vehicles, in order. They're evenly spaced, but their payments come in bunches.
 pub fn Traffic.arrivals(self) -> List<Vehicle> {
   claim result.size == @vehicles
+  claim every payment: Payment {
+    result.count(it => it.payment == payment) == @paying(payment)
+  }
+
+  claim every i, vehicle in result { vehicle.arrives_ms == i * ms_per_hour / @vehicles }
+  claim never panics
 
   payments = @dealt_payments()
   List.filled_by(@vehicles, i => Vehicle {
@@ -85,19 +92,49 @@ pub fn Traffic.arrivals(self) -> List<Vehicle> {
 
 // Payments are always dealt in this one shuffled order. So the figures can be repeated, and a small
 // change to the traffic changes only a few vehicles.
-const dealing_order = shuffled_positions()
+const dealing_order = Shuffle()
 
-fn shuffled_positions() -> List<Int> {
+// The order has a type of its own so that proofs know that no position is missing or repeated.
+type Shuffle { positions: List<Int> }
+  claim is_permutation(@positions, range_list(0, max_vehicles))
+
+fn Shuffle.new() -> Shuffle {
   var positions: List<Int> = List.filled_by(max_vehicles, i => i)
   var generator = random.new(1)
   generator.shuffle(edit positions)
-  positions
+  Shuffle { positions }
+}
+
+fn Shuffle.below(self, count: VehicleCount) -> List<Int> {
+  claim result.size == count and result.all_distinct(it => it)
+  claim every position in result { 0 <= position < count }
+
+  proof {
+    range_list_join(0, count, max_vehicles)
+    filter_join(range_list(0, count), range_list(count, max_vehicles), it => it < count)
+    filter_all(range_list(0, count), it => it < count)
+    filter_none(range_list(count, max_vehicles), it => it < count)
+    permutation_filter(@positions, range_list(0, max_vehicles), it => it < count)
+  }
+
+  prove is_permutation(@positions.filter(it => it < count), range_list(0, count))
+  @positions.filter(it => it < count)
 }
 
 fn Traffic.dealt_payments(self) -> List<Payment> {
+  claim result.size == @vehicles
+  claim every payment: Payment { result.count(it => it == payment) == @paying(payment) }
+  claim never panics
+
   (cash, card) = (@paying(:cash), @paying(:card))
+  order = dealing_order.below(@vehicles)
   var payments = List.filled(@vehicles, Payment.tag)
-  for turn, position in dealing_order.filter(it => it < @vehicles)[..cash + card] {
+  for turn, position in order[..cash + card] {
+    invariant every later in turn..order.size { payments[order[later]] == :tag }
+    invariant payments.count(it => it == :cash) == min(turn, cash)
+    invariant payments.count(it => it == :card) == max(turn - cash, 0)
+    invariant payments.count(it => it == :tag) == @vehicles - turn
+
     payments[position] = if turn < cash { :cash } else { :card }
   }
 
