@@ -1,6 +1,7 @@
 // Sends vehicles through the plaza one at a time, and counts where each has got to.
 import ./plan { Marker, takes }
 import ./traffic { Vehicle, road_lanes }
+import ./visits { Visit }
 
 // A driver only cuts across the plaza if that saves this much waiting for each lane that she cuts.
 pub const reluctance_ms = 18_000
@@ -18,6 +19,22 @@ pub data Queue {
 // `stranded` counts the vehicles that found no lane to take their payment.
 pub data Flow { queues: List<Queue>, stranded: Int }
 
+spec fn Queue.counts(self, line: [Visit], count_at_ms: Int) -> Bool {
+  @served == line.count(it => it.ends_ms() <= count_at_ms)
+    and @queued == line.count(it => it.ends_ms() > count_at_ms)
+    and @total_wait_ms == line.sum(it => it.wait_ms())
+    and line.all(it => it.wait_ms() <= @longest_wait_ms)
+    and (@longest_wait_ms == 0 or line.any(it => it.wait_ms() == @longest_wait_ms))
+}
+
+// Whether these are the figures for just those visits, in each lane and in all.
+pub spec fn Flow.counts(self, made: [Visit], count_at_ms: Int) -> Bool {
+  @queues.sum(it => it.served) == made.count(it => it.ends_ms() <= count_at_ms)
+    and @queues.sum(it => it.queued) == made.count(it => it.ends_ms() > count_at_ms)
+    and @queues.sum(it => it.total_wait_ms) == made.sum(it => it.wait_ms())
+    and every lane, queue in @queues { queue.counts(visits.in_lane(made, lane), count_at_ms) }
+}
+
 // Counts the vehicles as they stand at `count_at_ms`.
 pub fn run(layout: [Marker], vehicles: [Vehicle], count_at_ms: Int) -> Flow {
   claim result.queues.size == layout.size
@@ -27,13 +44,25 @@ pub fn run(layout: [Marker], vehicles: [Vehicle], count_at_ms: Int) -> Flow {
     if layout[lane] == :closed { result.queues[lane] == Queue {} }
   }
 
+  claim result.counts(visits.of(layout, vehicles), count_at_ms)
+
+  spec var made: [Visit] = []
   var queues = List.filled(layout.size, Queue {})
   var stranded = 0
   for arrived, vehicle in vehicles {
     invariant queues.sum(it => it.served) + queues.sum(it => it.queued) + stranded == arrived
+    invariant made == visits.of(layout, vehicles[..arrived])
+    invariant queues.sum(it => it.served) == made.count(it => it.ends_ms() <= count_at_ms)
+    invariant queues.sum(it => it.queued) == made.count(it => it.ends_ms() > count_at_ms)
+    invariant queues.sum(it => it.total_wait_ms) == made.sum(it => it.wait_ms())
+    invariant every lane, queue in queues { queue.clear_at_ms == visits.free_at_ms(made, lane) }
+    invariant every lane, queue in queues { queue.counts(visits.in_lane(made, lane), count_at_ms) }
 
-    match choose_lane(layout, queues, vehicle) {
-      some(lane) => queues[lane].join(vehicle, count_at_ms)
+    match choose_lane(layout, queues, vehicle, proof_only(made)) {
+      some(lane) => {
+        spec made = made + [visits.next_in(made, vehicle, lane)]
+        queues[lane].join(vehicle, count_at_ms)
+      }
       none => stranded += 1
     }
   }
@@ -42,17 +71,41 @@ pub fn run(layout: [Marker], vehicles: [Vehicle], count_at_ms: Int) -> Flow {
 }
 
 // A tie goes to the lane with the lower number.
-fn choose_lane(layout: [Marker], queues: [Queue], vehicle: Vehicle) -> Int? {
+fn choose_lane(
+  layout: [Marker],
+  queues: [Queue],
+  vehicle: Vehicle,
+  earlier: ProofOnly<List<Visit>>,
+) -> Int? {
+  proved require every lane, queue in queues {
+    queue.clear_at_ms == visits.free_at_ms(earlier, lane)
+  }
+
   claim (result is none) == not layout.any(marker => takes(marker, vehicle.payment))
   claim if result is some(lane) {
     0 <= lane < layout.size and takes(layout[lane], vehicle.payment)
   }
 
+  claim result == visits.best_lane(layout, earlier, vehicle)
+
   var best: Int? = none
   var best_cost = 0
   for lane, marker in layout {
+    invariant if best is some(found) {
+      0 <= found < lane
+        and takes(layout[found], vehicle.payment)
+        and best_cost == visits.cost_ms(earlier, vehicle, found, layout.size)
+    }
+
+    invariant every other in 0..lane {
+      if takes(layout[other], vehicle.payment) {
+        best is some(found) and visits.prefers(earlier, vehicle, found, other, layout.size)
+      }
+    }
+
     if not takes(marker, vehicle.payment) { continue }
     cost = queues[lane].wait_for(vehicle) + swerve_ms(vehicle.road_lane, lane, layout.size)
+    prove cost == visits.cost_ms(earlier, vehicle, lane, layout.size)
     if best is none or cost < best_cost { (best, best_cost) = (some(lane), cost) }
   }
 
@@ -82,6 +135,10 @@ pub fn Flow.queued(self) -> Int { @queues.sum(it => it.queued) }
 
 // The average, in whole seconds, over the vehicles that found a lane.
 pub fn Flow.average_wait(self) -> Int {
+  spec joined = @queues.sum(it => it.served) + @queues.sum(it => it.queued)
+  spec total_ms = @queues.sum(it => it.total_wait_ms)
+  claim if joined >= 0 and total_ms >= 0 { visits.is_average(result, total_ms, joined) }
+
   count = @served() + @queued()
   if count == 0 { 0 } else { (@queues.sum(it => it.total_wait_ms) / count + 500) / 1000 }
 }
