@@ -1,13 +1,21 @@
 // All that the page reports about one plan.
+import ./counts
 import ./plan { Layout, Plan, Shift, takes }
 import ./queues { Flow }
 import ./traffic { Payment, Vehicle, ms_per_hour }
+import ./visits
 import ./walks { Walk }
 
 pub const whole_hour = 60
 pub type Minute = Int where 0 <= it <= whole_hour
 
-pub data Figures { plan: Plan, arrived: Int, flow: Flow, walks: List<Walk> }
+// Other files can't build or change one, so what `Figures.new` claims holds of all that's shown.
+pub type Figures {
+  pub readonly plan: Plan,
+  pub readonly arrived: Int,
+  pub readonly flow: Flow,
+  pub readonly walks: List<Walk>,
+}
 
 // What two plans are compared by. `wait` is the average in seconds, and `crossings` is for a shift.
 pub data Score { wait: Int, crossings: Int, stranded: Int }
@@ -15,6 +23,7 @@ pub data Score { wait: Int, crossings: Int, stranded: Int }
 // `uses nothing` has the compiler rule out the clock, chance and storage, so the same plan always
 // gives the same figures.
 pub fn Figures.new(plan: Plan, minute: Minute = whole_hour) -> Figures uses nothing {
+  spec came = plan.traffic.arrivals()[..result.arrived]
   claim result.plan == plan
   claim result.flow.served() + result.flow.queued() + result.flow.stranded == result.arrived
   claim if minute == whole_hour { result.arrived == plan.traffic.vehicles }
@@ -22,18 +31,29 @@ pub fn Figures.new(plan: Plan, minute: Minute = whole_hour) -> Figures uses noth
     if plan.layout[lane] == :closed { result.flow.queues[lane] == queues.Queue {} }
   }
 
+  // The vehicles that are counted are just those that came before this minute.
+  claim 0 <= result.arrived <= plan.traffic.vehicles
+  claim every i, vehicle in plan.traffic.arrivals() {
+    (i < result.arrived) == (vehicle.arrives_ms < minute * 60_000)
+  }
+
+  // They're stranded if no lane takes their payment, and otherwise counted where they pay.
+  claim result.flow.stranded == came.count(it => not visits.has_a_lane(plan.layout, it))
+  claim result.flow.counts(visits.of(plan.layout, came), minute * 60_000)
+  claim counts.fit_time(result.flow, plan.layout, minute * 60_000)
+  claim counts.fit_vehicles(result.flow, plan.layout, came)
+  claim if minute == whole_hour { counts.fit_traffic(result.flow, plan.layout, plan.traffic) }
+
   claim every walk in result.walks {
     every lane in walk.crossed { plan.layout[lane] != :closed }
   }
 
   arrived = (plan.traffic.vehicles * minute).ceil_div(whole_hour)
   count_at_ms = minute * ms_per_hour / whole_hour
-  Figures {
-    plan,
-    arrived,
-    flow: queues.run(plan.layout, plan.traffic.arrivals()[..arrived], count_at_ms),
-    walks: walks.to_booths(plan.layout, plan.shift),
-  }
+  vehicles = plan.traffic.arrivals()
+  flow = queues.run(plan.layout, vehicles[..arrived], count_at_ms)
+  proof counts.always_fit(flow, plan.layout, vehicles[..arrived], count_at_ms)
+  Figures { plan, arrived, flow, walks: walks.to_booths(plan.layout, plan.shift) }
 }
 
 pub fn Figures.score(self) -> Score { Score(@flow, @walks) }
