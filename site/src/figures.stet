@@ -12,10 +12,12 @@ pub type Minute = Int where 0 <= it <= whole_hour
 // Other files can't build or change one, so what `Figures.new` claims holds of all that's shown.
 pub type Figures {
   pub readonly plan: Plan,
+  pub readonly minute: Minute,
   pub readonly arrived: Int,
   pub readonly flow: Flow,
   pub readonly walks: List<Walk>,
 }
+  claim if @minute == whole_hour { are_totals_of(@plan, @flow, @walks) }
 
 // What two plans are compared by. `wait` is the average in seconds, and `crossings` is for a shift.
 pub data Score { wait: Int, crossings: Int, stranded: Int }
@@ -24,7 +26,7 @@ pub data Score { wait: Int, crossings: Int, stranded: Int }
 // gives the same figures.
 pub fn Figures.new(plan: Plan, minute: Minute = whole_hour) -> Figures uses nothing {
   spec came = plan.traffic.arrivals()[..result.arrived]
-  claim result.plan == plan
+  claim result.plan == plan and result.minute == minute
   claim result.flow.served() + result.flow.queued() + result.flow.stranded == result.arrived
   claim if minute == whole_hour { result.arrived == plan.traffic.vehicles }
   claim every lane in 0..plan.layout.size {
@@ -44,6 +46,7 @@ pub fn Figures.new(plan: Plan, minute: Minute = whole_hour) -> Figures uses noth
   claim counts.fit_vehicles(result.flow, plan.layout, came)
   claim if minute == whole_hour { counts.fit_traffic(result.flow, plan.layout, plan.traffic) }
 
+  claim walks.are_right(result.walks, plan.layout, plan.shift)
   claim every walk in result.walks {
     every lane in walk.crossed { plan.layout[lane] != :closed }
   }
@@ -53,12 +56,37 @@ pub fn Figures.new(plan: Plan, minute: Minute = whole_hour) -> Figures uses noth
   vehicles = plan.traffic.arrivals()
   flow = queues.run(plan.layout, vehicles[..arrived], count_at_ms)
   proof counts.always_fit(flow, plan.layout, vehicles[..arrived], count_at_ms)
-  Figures { plan, arrived, flow, walks: walks.to_booths(plan.layout, plan.shift) }
+  Figures { plan, minute, arrived, flow, walks: walks.to_booths(plan.layout, plan.shift) }
 }
 
-pub fn Figures.score(self) -> Score { Score(@flow, @walks) }
+// What a score has to be, in terms of the plan alone.
+pub spec fn Score.is_right_for(self, plan: Plan) -> Bool {
+  vehicles = plan.traffic.arrivals()
+  made = visits.of(plan.layout, vehicles)
+  visits.is_average(@wait, made.sum(it => it.wait_ms()), made.size)
+    and @crossings == walks.total_crossings(plan.layout, plan.shift)
+    and @stranded == vehicles.count(it => not visits.has_a_lane(plan.layout, it))
+}
+
+pub spec fn are_totals_of(plan: Plan, flow: Flow, all_walks: [Walk]) -> Bool {
+  vehicles = plan.traffic.arrivals()
+  flow.counts(visits.of(plan.layout, vehicles), ms_per_hour)
+    and flow.stranded == vehicles.count(it => not visits.has_a_lane(plan.layout, it))
+    and all_walks.sum(it => 2 * it.trips * it.crossed.size)
+      == walks.total_crossings(plan.layout, plan.shift)
+}
+
+pub fn Figures.score(self) -> Score {
+  claim if @minute == whole_hour { result.is_right_for(@plan) }
+
+  Score(@flow, @walks)
+}
 
 pub fn Score.new(flow: Flow, all_walks: [Walk]) -> Score {
+  claim every plan: Plan {
+    if are_totals_of(plan, flow, all_walks) { result.is_right_for(plan) }
+  }
+
   Score {
     wait: flow.average_wait(),
     crossings: all_walks.sum(it => it.crossings()),

@@ -8,6 +8,44 @@ pub data Walk { key booth: Int, crossed: List<Int>, trips: Int }
 // A round trip crosses each lane twice.
 pub fn Walk.crossings(self) -> Int { 2 * @trips * @crossed.size }
 
+// Everyone takes breaks, and those in cash booths make cash drops too.
+spec fn trips_from(marker: Marker, shift: Shift) -> Int {
+  match marker {
+    :cash => shift.breaks + shift.cash_drops
+    :card => shift.breaks
+    :tag | :closed => 0
+  }
+}
+
+// Whether there's one walk to each cash or card booth, over just the open lanes before it.
+pub spec fn are_right(walks: [Walk], layout: [Marker], shift: Shift) -> Bool {
+  booths = range_list(0, layout.size).filter(lane => layout[lane] is :cash | :card)
+  walks.map(it => it.booth) == booths and every walk in walks {
+    0 <= walk.booth < layout.size
+      and walk.crossed == range_list(0, walk.booth).filter(lane => layout[lane] != :closed)
+      and walk.trips == trips_from(layout[walk.booth], shift)
+  }
+}
+
+// Everyone's crossings in a shift, worked out from the lanes alone.
+pub spec fn total_crossings(layout: [Marker], shift: Shift) -> Int {
+  claim result >= 0
+
+  farthest = layout.last() else return 0
+  nearer = layout[..layout.size - 1]
+  total_crossings(nearer, shift)
+    + 2 * trips_from(farthest, shift) * nearer.count(it => it != :closed)
+}
+
+// The total is what it would be if the closed lanes weren't there at all.
+pub proof fn closed_lanes_add_no_crossings(layout: [Marker], shift: Shift) {
+  claim total_crossings(layout, shift) == total_crossings(layout.filter(it => it != :closed), shift)
+
+  if layout.size > 0 {
+    closed_lanes_add_no_crossings(layout[..layout.size - 1], shift)
+  }
+}
+
 pub fn to_booths(layout: [Marker], shift: Shift) -> List<Walk> {
   // Each staffed booth has one walk, and there are no others.
   claim result.size == layout.count(it => it.is_staffed)
@@ -30,9 +68,19 @@ pub fn to_booths(layout: [Marker], shift: Shift) -> List<Walk> {
     every i in 1..walk.crossed.size { walk.crossed[i - 1] < walk.crossed[i] }
   }
 
+  claim are_right(result, layout, shift)
+  claim result.sum(it => 2 * it.trips * it.crossed.size) == total_crossings(layout, shift)
+
   var walks = List<Walk>()
   var live_lanes = List<Int>()
   for lane, marker in layout {
+    invariant live_lanes == range_list(0, lane).filter(it => layout[it] != :closed)
+    invariant live_lanes.size == layout[..lane].count(it => it != :closed)
+    invariant walks.map(it => it.booth)
+      == range_list(0, lane).filter(it => layout[it] is :cash | :card)
+    invariant walks.sum(it => 2 * it.trips * it.crossed.size)
+      == total_crossings(layout[..lane], shift)
+
     if marker.is_staffed {
       trips = shift.breaks + (if marker == :cash { shift.cash_drops } else { 0 })
       walks.push(Walk { booth: lane, crossed: live_lanes, trips })
