@@ -5,18 +5,39 @@ import ./wording { counted, duration }
 type Verdict = strands | rescues | level | better | worse | safer_but_slower | faster_but_riskier
 
 fn verdict(pinned: Score, trial: Score) -> Verdict {
+  spec all_can_pay = pinned.stranded <= 0 and trial.stranded <= 0
+  spec is_safer = trial.crossings < pinned.crossings
+  spec is_riskier = trial.crossings > pinned.crossings
+  spec is_faster = trial.wait < pinned.wait
+  spec is_slower = trial.wait > pinned.wait
+  spec gains = is_safer or is_faster
+  spec loses = is_riskier or is_slower
+
   // Closing every lane ends all waiting and all crossing, and that must never read as good news.
   claim (result == :strands) == (trial.stranded > 0)
   claim if result == :better {
     trial.wait <= pinned.wait and trial.crossings <= pinned.crossings
   }
 
+  claim (result == :rescues) == (pinned.stranded > 0 and trial.stranded <= 0)
+  claim (result == :safer_but_slower) == (all_can_pay and is_safer and is_slower)
+  claim (result == :faster_but_riskier) == (all_can_pay and is_faster and is_riskier)
+  claim (result == :better) == (all_can_pay and gains and not loses)
+  claim (result == :worse) == (all_can_pay and loses and not gains)
+  claim (result == :level) == (all_can_pay and not gains and not loses)
+
   if trial.stranded > 0 { return :strands }
   if pinned.stranded > 0 { return :rescues }
   if trial.crossings < pinned.crossings and trial.wait > pinned.wait { return :safer_but_slower }
   if trial.crossings > pinned.crossings and trial.wait < pinned.wait { return :faster_but_riskier }
   if trial.crossings > pinned.crossings or trial.wait > pinned.wait { return :worse }
-  if trial == pinned { :level } else { :better }
+  if trial.crossings < pinned.crossings or trial.wait < pinned.wait { :better } else { :level }
+}
+
+// Which of two plans happens to be pinned doesn't change what's said of them.
+pub proof fn is_even_handed(one: Score, other: Score) {
+  claim (verdict(one, other) == :better) == (verdict(other, one) == :worse)
+  claim (verdict(one, other) == :safer_but_slower) == (verdict(other, one) == :faster_but_riskier)
 }
 
 pub fn write(pinned: Figures, trial: Figures) -> Text {

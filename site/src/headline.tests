@@ -1,3 +1,6 @@
+import ./plan { Layout, Plan, sample }
+import ./traffic { Mix, Traffic }
+
 const usual = Score { wait: 100, crossings: 50, stranded: 0 }
 
 fn against_usual(wait: Int, crossings: Int, stranded: Int = 0) -> Text {
@@ -26,4 +29,34 @@ test "stranded drivers come before any other news" {
   expect against_usual(0, 0, stranded: 1) == "leaves 1 driver with no lane that takes their payment"
   expect compare(Score { wait: 0, crossings: 0, stranded: 1500 }, usual)
     == "has a lane for everyone, while the pinned one strands 1,500 drivers"
+}
+
+test "the other ways to be better or worse are worded too" {
+  expect against_usual(101, 51)
+    == "adds 1 live-lane crossing a shift, and costs the average driver 1 sec more"
+  expect against_usual(101, 50)
+    == "costs the average driver 1 sec more, and takes just as many live-lane crossings"
+  expect against_usual(100, 49)
+    == "spares collectors 1 live-lane crossing a shift, and leaves the average wait as it was"
+}
+
+test "stranding fewer drivers than the pinned plan is still stranding" {
+  expect compare(Score { ..usual, stranded: 900 }, Score { wait: 0, crossings: 0, stranded: 2 })
+    == "leaves 2 drivers with no lane that takes their payment"
+}
+
+fn with_cash_only(layout: Layout) -> Figures {
+  traffic = Traffic { vehicles: 300, mix: Mix { cash: 100, card: 0, tag: 0 } }
+  Figures(Plan { ..sample, traffic, layout })
+}
+
+test "the sentence is about the trial, and only describes a plan when both are the same" {
+  near = with_cash_only([:cash, :tag, :closed, :closed])
+  far = with_cash_only([:tag, :cash, :closed, :closed])
+  expect write(near, far)
+    == "The trial plan adds 10 live-lane crossings a shift, and leaves the average wait as it was"
+  expect write(near, with_cash_only([:closed, :closed, :cash, :tag]))
+    == "The trial plan comes out even, on waiting and on live-lane crossings"
+  expect write(far, far)
+    == "Drivers wait 9 min 58 sec on average, and collectors cross a live lane 10 times a shift"
 }
