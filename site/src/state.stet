@@ -34,21 +34,29 @@ pub fn match_conditions() { take_step(it => it.match_conditions()) }
 pub fn reset() { take_step(it => it = Desk()) }
 
 pub fn step_back() {
-  var next = copy @plans
+  var next = latest()
   if @history.undo(edit next) { save(next) }
 }
 
 pub fn step_forward() {
-  var next = copy @plans
+  var next = latest()
   if @history.redo(edit next) { save(next) }
 }
 
 // A step that changes nothing leaves nothing to undo.
 fn take_step(step: fn(edit Desk)) {
-  var next = copy @plans
+  before = latest()
+  var next = copy before
   step(edit next)
-  if next != @plans { @history.record(@plans) }
+  if next != before { @history.record(before) }
   save(next)
+}
+
+// A tab that's frozen isn't told when another saves. If a step began from what this one shows, an
+// edit could put back a plan that has since been unpinned.
+fn latest() -> Desk {
+  @saved.read_again()
+  @plans
 }
 
 fn save(next: Desk) {

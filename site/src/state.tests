@@ -1,5 +1,8 @@
-import test_tabs { open_tab }
-import ./helpers { pinned_lanes, sample_pinned, sample_trial, set_lane, text_of, trial_lanes }
+import json
+import test_tabs { BrowserTab, open_tab }
+import ./helpers {
+  enter_in, pinned_lanes, sample_pinned, sample_trial, set_lane, text_of, trial_lanes,
+}
 
 with test_tabs
 
@@ -83,4 +86,42 @@ test "the page still works when the browser won't save" {
   tab.set_storage_full(true)
   set_lane(tab, 1, "Tag")
   expect trial_lanes(tab) == "Tag Cash Card Closed Cash Card Tag Tag"
+}
+
+test "a pin that couldn't be saved outlasts later edits, which can still be undone" {
+  tab = open_tab("/")
+  enter_in(tab, "Vehicles", "60")
+  tab.set_storage_full(true)
+  tab.click("Pin this plan")
+  enter_in(tab, "Lanes", "4")
+  expect pinned_lanes(tab) == sample_trial
+  tab.click("Undo")
+  expect pinned_lanes(tab) == sample_trial and trial_lanes(tab) == sample_trial
+}
+
+// A tab that's frozen, or in the back/forward cache, isn't told of another tab's saves.
+fn pin_unheard(tab: BrowserTab) {
+  var elsewhere = Desk()
+  elsewhere.pin()
+  tab.store(:local, "toll-plaza-desk", json.encode(elsewhere), is_heard: false)
+}
+
+test "an edit leaves alone a plan that another tab has pinned, even if this one wasn't told" {
+  tab = open_tab("/")
+  pin_unheard(tab)
+  set_lane(tab, 1, "Tag")
+  tab.reload()
+  expect trial_lanes(tab) == "Tag Cash Card Closed Cash Card Tag Tag"
+  expect pinned_lanes(tab) == sample_trial
+}
+
+test "nor can Undo or Redo wipe out a pin that this tab wasn't told of" {
+  tab = open_tab("/")
+  set_lane(tab, 1, "Tag")
+  set_lane(tab, 2, "Tag")
+  tab.click("Undo")
+  pin_unheard(tab)
+  tab.click(each("Undo", "Redo"))
+  tab.reload()
+  expect pinned_lanes(tab) == sample_trial and trial_lanes(tab) == sample_trial
 }
