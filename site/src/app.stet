@@ -1,9 +1,11 @@
 import icons { Icon }
+import extra/undo
 import widgets/shortcuts
 import widgets/toasts
 import widgets/tooltips
 import ./arranging
 import ./controls { Controls }
+import ./desk { Desk }
 import ./hand
 import ./headline
 import ./markers { FixedMarkers }
@@ -13,6 +15,26 @@ import ./state
 import ./suggestions { Suggestions }
 import ./toolbar { Toolbar }
 
+// Editing leaves the pinned plan alone. Whatever a control does, the pinned plan is saved as it was
+// found, unless that control has pinned, copied the traffic over, reset, undone or redone.
+claim before state.save(next) {
+  Desk.pin called
+    or Desk.match_conditions called
+    or Desk.reset called
+    or undo.History.undo returned true
+    or undo.History.redo returned true
+    or any state.latest returned found { next.pinned == found.pinned }
+}
+
+claim never uses Storage.set except [state.save]
+
+// Only the controls that are meant for those steps can take them.
+claim never uses Desk.pin except [PinButton]
+claim never uses Desk.match_conditions except [MatchButton]
+claim never uses Desk.reset except [Toolbar]
+claim never uses undo.History.undo except [Toolbar, run_shortcut]
+claim never uses undo.History.redo except [Toolbar, run_shortcut]
+
 type Shortcut = undo | redo
 
 const commands = [
@@ -20,19 +42,22 @@ const commands = [
   shortcuts.Command { id: Shortcut.redo, label: "Redo", keys: "mod+shift+z" },
 ]
 
+fn run_shortcut(shortcut: Shortcut) {
+  match shortcut {
+    :undo => state.step_back()
+    :redo => state.step_forward()
+  }
+}
+
 view Page() {
   var listener = shortcuts.Listener()
 
-  fn run_shortcut(press: KeyEvent) {
+  fn hear_key(press: KeyEvent) {
     if press.key == "Escape" { hand.let_go() }
-    shortcut = @listener.press(press, commands) else return
-    match shortcut {
-      :undo => state.step_back()
-      :redo => state.step_forward()
-    }
+    if @listener.press(press, commands) is some(shortcut) { run_shortcut(shortcut) }
   }
 
-  <main on.keydown={run_shortcut(event)}>
+  <main on.keydown={hear_key(event)}>
     <Toolbar/>
     <Lead/>
     <div class="spread">
@@ -59,13 +84,19 @@ view Plans() {
     view markers() { <FixedMarkers layout={state.pinned.plan.layout}/> }
   </Panel>
   <Panel id="trial" title="Trial plan" figures={state.trial}>
-    view buttons() {
-      <button class="primary small" disabled={@are_same} on.click={state.pin()}>
-        <Icon name={icons.pin}/>"Pin this plan"
-      </button>
-    }
+    view buttons() { <PinButton disabled={@are_same}/> }
     view markers() { <arranging.MovableMarkers/> }
   </Panel>
+}
+
+view PinButton(disabled: Bool) {
+  <button class="primary small" disabled={disabled} on.click={state.pin()}>
+    <Icon name={icons.pin}/>"Pin this plan"
+  </button>
+}
+
+view MatchButton() {
+  <button class="link" on.click={state.match_conditions()}>"Give it the trial’s"</button>
 }
 
 view Lead() {
@@ -80,7 +111,7 @@ view Lead() {
       <p class="caution">
         <strong class="spot">"Not like for like. "</strong>
         "The pinned plan keeps the traffic and trips that it was pinned with. "
-        <button class="link" on.click={state.match_conditions()}>"Give it the trial’s"</button>
+        <MatchButton/>
       </p>
     }
   </div>

@@ -2,9 +2,11 @@
 import json { Json }
 import ./plan { Edit, Plan }
 
-// Other files can't write these fields, so only `pin` and `match_conditions` change the pinned
-// plan.
+// Other files can't write these fields, so only `pin`, `match_conditions` and `reset` change the
+// pinned plan.
 pub type Desk { pub readonly pinned: Plan, pub readonly trial: Plan }
+  claim every method except [pin, match_conditions, reset] { @pinned == old @pinned }
+
 pub Desk is Json
 
 pub fn Desk.new() -> Desk {
@@ -40,3 +42,5 @@ pub fn Desk.match_conditions(edit self) {
 
   @pinned = Plan { ..@trial, layout: @pinned.layout }
 }
+
+pub fn Desk.reset(edit self) { self = Desk() }

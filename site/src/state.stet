@@ -2,7 +2,7 @@
 import storage
 import extra/undo
 import ./desk { Desk }
-import ./figures { Figures }
+import ./figures { Figures, whole_hour }
 import ./plan { Edit }
 
 live saved = storage.slot("toll-plaza-desk", Desk(), on.outside_change: follow_other_tab())
@@ -25,13 +25,17 @@ live trial_plan = if @previewed is some(change) {
 pub live pinned = Figures(@pinned_plan)
 pub live trial = Figures(@trial_plan)
 
+// A preview never reaches the pinned figures, and the headline's are always for the whole hour.
+tested claim @pinned.plan == @plans.pinned
+tested claim @pinned.minute == whole_hour and @trial.minute == whole_hour
+
 pub fn preview(change: Edit?) { @previewed = change }
 
 pub fn apply(change: Edit) { take_step(it => it.apply(change)) }
 pub fn pin() { take_step(it => it.pin()) }
 pub fn start_from_pinned() { take_step(it => it.start_from_pinned()) }
 pub fn match_conditions() { take_step(it => it.match_conditions()) }
-pub fn reset() { take_step(it => it = Desk()) }
+pub fn reset() { take_step(it => it.reset()) }
 
 pub fn step_back() {
   var next = latest()
