@@ -26,6 +26,7 @@ pub fn Frontier.offer(edit self, candidate: Candidate) {
   // A layout that serves everyone is only passed over, or dropped, for one that's as good.
   claim if candidate.score.stranded == 0 { @kept.any(it => it.is_as_good_as(candidate)) }
   claim every before in old @kept { @kept.any(it => it.is_as_good_as(before)) }
+  claim every one in @kept { one == candidate or (old @kept).has(one) }
 
   if candidate.score.stranded != 0 or @kept.any(it => it.is_as_good_as(candidate)) { return }
   @kept.retain(it => not candidate.is_as_good_as(it))

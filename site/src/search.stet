@@ -2,9 +2,10 @@
 // booths nearest the building, and then tries small changes to the best that it has found.
 import ./figures { Score }
 import ./frontier { Candidate, Frontier }
-import ./plan { LaneCount, Layout, Marker, Shift }
+import ./plan { LaneCount, Layout, Marker, Plan, Shift }
 import ./queues
 import ./traffic { Traffic, Vehicle, ms_per_hour }
+import ./visits
 import ./walks
 
 // Up to this many lanes, it's as quick to try every layout.
@@ -12,16 +13,27 @@ const small_plaza = 5
 
 pub type Search {
   pub readonly best: Frontier,
+  traffic: Traffic,
   vehicles: List<Vehicle>,
   shift: Shift,
   untried: List<Layout>,
   tried: Set<Layout> = Set(),
   varied: Set<Layout> = Set(),
 }
+  claim @vehicles == @traffic.arrivals()
+  claim every method { @traffic == old @traffic and @shift == old @shift }
+  // A suggestion has the figures that trying it will give, and a lane for every driver.
+  claim every one in @best.kept {
+    one.score.is_right_for(Plan { layout: one.layout, traffic: @traffic, shift: @shift })
+  }
+  claim every one in @best.kept { @vehicles.all(it => visits.has_a_lane(one.layout, it)) }
 
 pub fn Search.new(lane_count: LaneCount, traffic: Traffic, shift: Shift) -> Search {
+  claim result.traffic == traffic and result.shift == shift
+
   Search {
     best: Frontier(),
+    traffic,
     vehicles: traffic.arrivals(),
     shift,
     untried: if lane_count <= small_plaza {
@@ -53,6 +65,7 @@ fn Search.consider(edit self, layout: Layout) {
   if @tried.has(layout) { return }
   @tried.add(layout)
   score = Score(queues.run(layout, @vehicles, ms_per_hour), walks.to_booths(layout, @shift))
+  prove score.is_right_for(Plan { layout, traffic: @traffic, shift: @shift })
   @best.offer(Candidate { layout, score })
 }
 

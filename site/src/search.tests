@@ -23,3 +23,13 @@ test "on a small plaza, none of the 256 layouts beats what the search finds" {
       or best.any(it => it.score.wait <= score.wait and it.score.crossings <= score.crossings)
   }
 }
+
+test "on a wider plaza, each suggestion has that many lanes, and the figures that trying it gives" {
+  traffic = Traffic { ..sample.traffic, vehicles: 1500 }
+  best = best_for(6, traffic)
+  expect best.size > 1
+  for one in best {
+    expect one.layout.size == 6
+    expect one.score == Figures(Plan { ..sample, traffic, layout: one.layout }).score()
+  }
+}
