@@ -1,3 +1,4 @@
+import ./plan { Layout }
 import ./traffic { Mix, Payment, Traffic, ms_per_hour }
 
 fn all_at_once(payments: [Payment]) -> List<Vehicle> {
@@ -35,4 +36,75 @@ test "with no queues, drivers go straight ahead" {
 test "stranded vehicles don't water down the average wait" {
   expect run([:cash], all_at_once([:cash, :cash, :tag, :tag]), ms_per_hour).average_wait() == 8
   expect run([:closed], all_at_once([:cash]), ms_per_hour).average_wait() == 0
+}
+
+test "each payment takes its own time, and a vehicle is served the moment that it has paid" {
+  vehicles = all_at_once([:cash, :card, :tag])
+  times_ms = [2999, 3000, 15_999, 16_000, 25_999, 26_000]
+  expect times_ms.map(it => run([:cash, :tag], vehicles, it).served()) == [0, 1, 1, 2, 2, 3]
+}
+
+test "the worst queue has the longest wait, though another has more cars" {
+  flow = run([:tag, :cash], all_at_once([:tag, :tag, :tag, :cash, :cash]), 0)
+  expect flow.queues.map(it => (it.queued, it.longest_wait())) == [(3, 6), (2, 16)]
+  expect flow.worst_lane() == 1
+}
+
+type Gap = Int where 0 <= it <= 12
+type RoadLane = Int where 0 <= it < 3
+data Arrival { seconds_after: Gap, road_lane: RoadLane, payment: Payment }
+
+// The model moves a second at a time, and keeps each car in its line with the seconds that it still
+// needs to pay. It adds up the waiting by counting the cars that stand behind the first.
+data Booth { line: List<Int> = [], served: Int = 0, waited: Int = 0, longest: Int = 0 }
+
+fn tick(edit booths: List<Booth>) {
+  for edit booth in booths {
+    if booth.line.is_empty() { continue }
+    booth.waited += booth.line.size - 1
+    booth.line[0] -= 1
+    if booth.line[0] == 0 {
+      booth.line.remove(0)
+      booth.served += 1
+    }
+  }
+}
+
+test "the counts and waits agree with a plaza that's watched second by second" (
+  layout: Layout,
+  arrivals: List<Arrival>,
+) {
+  var booths = List.filled(layout.size, Booth {})
+  var vehicles = List<Vehicle>(), now = 0, stranded = 0
+
+  // The arrivals are repeated so that even a short list builds queues.
+  for arrival in arrivals + arrivals + arrivals + arrivals {
+    for _ in 0..arrival.seconds_after { tick(edit booths) }
+    now += arrival.seconds_after
+    payment = arrival.payment
+    vehicles.push(Vehicle { arrives_ms: now * 1000, road_lane: arrival.road_lane, payment })
+
+    var choices = List<(Int, Int)>()
+    for lane, marker in layout {
+      if marker.name != payment.name and not (marker == :cash and payment == :card) { continue }
+      detour = (18 * lane + 9 - (6 * arrival.road_lane + 3) * layout.size).abs()
+      choices.push((booths[lane].line.sum() + detour, lane))
+    }
+
+    if choices.min() is some((_, lane)) {
+      booths[lane].longest = max(booths[lane].longest, booths[lane].line.sum())
+      booths[lane].line.push(payment.seconds)
+    } else {
+      stranded += 1
+    }
+  }
+
+  flow = run(layout, vehicles, now * 1000)
+  expect flow.stranded == stranded
+  expect flow.queues.map(it => (it.served, it.queued))
+    == booths.map(it => (it.served, Int(it.line.size)))
+
+  while booths.any(it => not it.line.is_empty()) { tick(edit booths) }
+  expect flow.queues.map(it => (it.total_wait_ms, it.longest_wait()))
+    == booths.map(it => (it.waited * 1000, it.longest))
 }
