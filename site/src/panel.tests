@@ -79,3 +79,16 @@ test "with no traffic there are no queues, but open lanes are still live" {
   expect tab.texts(css("#trial .totals dd")) == ["0 sec", "76"]
   expect text_of(tab, "#trial .tally") == "0 arrived = 0 served + 0 queued + 0 with no lane"
 }
+
+test "the heaviest traffic at a single booth is still counted exactly" {
+  tab = open_tab("/")
+  overload_one_booth(tab)
+  enter_in(tab, "Vehicles", "6000")
+
+  // One comes every 0.6 seconds, so each waits 15.4 longer than the last, up to 92,385.
+  expect text_of(tab, "#trial .tally")
+    == "6,000 arrived = 225 served + 5,775 queued + 0 with no lane"
+  expect tab.texts(css("#trial .totals dd")) == ["12 hr 50 min", "22"]
+  expect text_of(tab, "#trial .queue-note")
+    == "Worst queue Drivers in lane 3 wait up to 25 hr 40 min."
+}

@@ -1,0 +1,142 @@
+// Works the page's controls in any order, and compares both panels with a plain model after each.
+import random
+import test_tabs { BrowserTab, css, open_tab }
+import ./desk { Desk }
+import ./figures { Figures }
+import ./helpers { enter_in, set_lane, text_of }
+import ./plan { LaneCount, Marker, Plan, TripCount, max_lanes, max_trips, min_lanes }
+import ./traffic { Mix, VehicleCount, max_vehicles }
+import ./wording { counted, duration }
+
+with test_tabs
+
+type Step =
+  | place(marker: Marker, lane: Int)
+  | lanes(LaneCount)
+  | vehicles(VehicleCount)
+  | all_cards
+  | breaks(TripCount)
+  | cash_drops(TripCount)
+  | pin
+  | copy_to_trial
+  | give_traffic
+  | reset
+  | undo
+  | redo
+  | reload
+
+type Steps = List<Step> where it.size <= 10
+
+data Pair { pinned: Plan, trial: Plan }
+data Model { now: Pair, past: List<Pair> = [], future: List<Pair> = [] }
+
+const samples = Pair { pinned: Desk().pinned, trial: Desk().trial }
+
+fn Model.follow(edit self, step: Step) {
+  before = copy @now
+  match step {
+    :place(marker, lane) => @now.trial.layout[lane % before.trial.layout.size] = marker
+    :lanes(count) =>
+      @now.trial.layout = (before.trial.layout + List.filled(count, Marker.closed))[..count]
+    :vehicles(count) => @now.trial.traffic.vehicles = count
+    :all_cards => @now.trial.traffic.mix = Mix { cash: 0, card: 100, tag: 0 }
+    :breaks(count) => @now.trial.shift.breaks = count
+    :cash_drops(count) => @now.trial.shift.cash_drops = count
+    :pin => @now.pinned = before.trial
+    :copy_to_trial => @now.trial = before.pinned
+    :give_traffic => @now.pinned = Plan { ..before.trial, layout: before.pinned.layout }
+    :reset => @now = samples
+    :undo => if @past.pop() is some(earlier) {
+      @now = earlier
+      @future.push(before)
+    }
+    :redo => if @future.pop() is some(later) {
+      @now = later
+      @past.push(before)
+    }
+    :reload => self = Model { now: before }
+  }
+
+  if step != :undo and step != :redo and @now != before {
+    @past.push(before)
+    @future.clear()
+  }
+}
+
+fn click_if_offered(tab: BrowserTab, button: Str) {
+  if tab.is_visible(button) and tab.is_enabled(button) { tab.click(button) }
+}
+
+fn perform(tab: BrowserTab, step: Step) {
+  match step {
+    :place(marker, lane) => set_lane(tab, lane % tab.count(css("#trial .lane")) + 1, marker.label)
+    :lanes(count) => enter_in(tab, "Lanes", "{count}")
+    :vehicles(count) => enter_in(tab, "Vehicles", "{count}")
+    :all_cards => enter_in(tab, "Card %", "100")
+    :breaks(count) => enter_in(tab, "Breaks", "{count}")
+    :cash_drops(count) => enter_in(tab, "Cash drops", "{count}")
+    :pin => click_if_offered(tab, "Pin this plan")
+    :copy_to_trial => click_if_offered(tab, "Copy to the trial")
+    :give_traffic => click_if_offered(tab, "Give it the trial’s")
+    :reset => click_if_offered(tab, "Reset to sample")
+    :undo => click_if_offered(tab, "Undo")
+    :redo => click_if_offered(tab, "Redo")
+    :reload => tab.reload()
+  }
+}
+
+// The figures here come from native code, so this also shows that the page's JavaScript agrees.
+fn expect_panel(tab: BrowserTab, id: Str, expected: Plan) {
+  figures = Figures(expected)
+  (flow, score, mix) = (figures.flow, figures.score(), expected.traffic.mix)
+  expect text_of(tab, "#{id} .token") == expected.layout.map(it => it.label).join(" ")
+  expect text_of(tab, "#{id} .totals dd")
+    == "{duration(score.wait)} {score.crossings.with_commas()}"
+  expect text_of(tab, "#{id} .served, #{id} .queued")
+    == flow.queues.map(it => "{it.served.with_commas()} {it.queued.with_commas()}").join(" ")
+  tally: List<Int> = [expected.traffic.vehicles, flow.served(), flow.queued(), flow.stranded]
+  expect tab.texts(css("#{id} .tally b")) == tally.map(it => it.with_commas())
+  expect tab.count(css("#{id} .crossing")) == figures.walks.sum(it => it.crossed.size)
+  expect text_of(tab, "#{id} .conditions")
+    == "{mix.cash}% cash, {mix.card}% card, {mix.tag}% tag. "
+      + "{counted(expected.shift.breaks, "break")} and "
+      + "{counted(expected.shift.cash_drops, "cash drop")} a shift."
+}
+
+fn check_session(steps: [Step]) {
+  tab = open_tab("/")
+  var model = Model { now: samples }
+  for step in steps {
+    perform(tab, step)
+    model.follow(step)
+    expect_panel(tab, "pinned", model.now.pinned)
+    expect_panel(tab, "trial", model.now.trial)
+  }
+}
+
+test "both panels follow the model through every kind of step" {
+  set_time_limit(120s)
+  check_session([
+    :vehicles(700), :place(:closed, 0), :pin, :lanes(5), :breaks(1), :cash_drops(7), :all_cards,
+    :give_traffic, :undo, :undo, :redo, :place(:tag, 2), :redo, :reload, :undo, :copy_to_trial,
+    :reset, :undo,
+  ])
+}
+
+// A few long sessions cost far less than a tab for each generated list, and undo more deeply.
+test "both panels follow the model through long sessions of shuffled steps" {
+  set_time_limit(120s)
+  var generator = random.new(each(1, 2, 3))
+  var steps: List<Step> = [:reload, :reset, :all_cards]
+  for marker in Marker.all {
+    steps.extend([:pin, :copy_to_trial, :give_traffic, :undo, :undo, :redo, :redo])
+    steps.push(:place(marker, generator.below(max_lanes)))
+    steps.push(:lanes(min_lanes + generator.below(max_lanes - min_lanes + 1)))
+    steps.push(:vehicles(generator.below(max_vehicles + 1)))
+    steps.push(:breaks(generator.below(max_trips + 1)))
+    steps.push(:cash_drops(generator.below(max_trips + 1)))
+  }
+
+  generator.shuffle(edit steps)
+  check_session(steps)
+}
