@@ -18,6 +18,7 @@ pub type Figures {
   pub readonly walks: List<Walk>,
 }
   claim if @minute == whole_hour { are_totals_of(@plan, @flow, @walks) }
+  claim if @minute == whole_hour { counts.fit_traffic(@flow, @plan.layout, @plan.traffic) }
 
 // What two plans are compared by. `wait` is the average in seconds, and `crossings` is for a shift.
 pub data Score { wait: Int, crossings: Int, stranded: Int }
@@ -26,6 +27,7 @@ pub data Score { wait: Int, crossings: Int, stranded: Int }
 // gives the same figures.
 pub fn Figures.new(plan: Plan, minute: Minute = whole_hour) -> Figures uses nothing {
   spec came = plan.traffic.arrivals()[..result.arrived]
+  spec made = visits.of(plan.layout, came)
   claim result.plan == plan and result.minute == minute
   claim result.flow.served() + result.flow.queued() + result.flow.stranded == result.arrived
   claim if minute == whole_hour { result.arrived == plan.traffic.vehicles }
@@ -41,7 +43,8 @@ pub fn Figures.new(plan: Plan, minute: Minute = whole_hour) -> Figures uses noth
 
   // They're stranded if no lane takes their payment, and otherwise counted where they pay.
   claim result.flow.stranded == came.count(it => not visits.has_a_lane(plan.layout, it))
-  claim result.flow.counts(visits.of(plan.layout, came), minute * 60_000)
+  claim result.flow.counts(made, minute * 60_000)
+  claim result.flow.served() == made.count(it => it.ends_ms() <= minute * 60_000)
   claim counts.fit_time(result.flow, plan.layout, minute * 60_000)
   claim counts.fit_vehicles(result.flow, plan.layout, came)
   claim if minute == whole_hour { counts.fit_traffic(result.flow, plan.layout, plan.traffic) }
@@ -96,6 +99,10 @@ pub fn Score.new(flow: Flow, all_walks: [Walk]) -> Score {
 
 // The payments that someone brings and no lane takes.
 pub fn Figures.refused_payments(self) -> List<Payment> {
+  // The note that names these accounts for all who are stranded.
+  claim if @minute == whole_hour { result.sum(it => @plan.traffic.paying(it)) == @flow.stranded }
+  claim every payment in result { @plan.traffic.paying(payment) > 0 }
+
   Payment.all.filter(
     payment => @plan.traffic.paying(payment) > 0 and not @plan.layout.any(it => takes(it, payment))
   )

@@ -128,7 +128,11 @@ fn Queue.join(edit self, vehicle: Vehicle, count_at_ms: Int) {
   if @clear_at_ms <= count_at_ms { @served += 1 } else { @queued += 1 }
 }
 
-pub fn Queue.longest_wait(self) -> Int { (@longest_wait_ms + 500) / 1000 }
+pub fn Queue.longest_wait(self) -> Int {
+  claim if @longest_wait_ms >= 0 { -500 <= @longest_wait_ms - result * 1000 < 500 }
+
+  (@longest_wait_ms + 500) / 1000
+}
 
 pub fn Flow.served(self) -> Int { @queues.sum(it => it.served) }
 pub fn Flow.queued(self) -> Int { @queues.sum(it => it.queued) }

@@ -37,3 +37,18 @@ pub fn Setting.change_to(self, number: Int) -> Edit? {
     :lanes => Edit.lane_count(try LaneCount.of(number))
   }
 }
+
+spec fn Setting.is_share(self) -> Bool { self is :cash | :card | :tag }
+
+// A number that's accepted is the one that's used. No other moves, unless both are shares.
+pub proof fn entering_sets_just_that(current: Plan, setting: Setting, number: Int, other: Setting) {
+  claim if setting.change_to(number) is some(change) {
+    setting.value_in(current.edited(change)) == number
+  }
+
+  claim if setting.change_to(number) is some(change)
+      and other != setting
+      and not (setting.is_share() and other.is_share()) {
+    other.value_in(current.edited(change)) == other.value_in(current)
+  }
+}

@@ -100,6 +100,10 @@ pub fn riskiest(walks: [Walk]) -> Walk? {
     none => walks.all(it => it.crossings() <= 0)
   }
 
+  claim if result is some(worst) {
+    walks.all(it => it.trips * it.crossed.size <= worst.trips * worst.crossed.size)
+  }
+
   worst = try walks.max_by(it => (it.crossings(), it.booth))
   if worst.crossings() > 0 { worst } else { none }
 }
