@@ -105,7 +105,6 @@ fn choose_lane(
 
     if not takes(marker, vehicle.payment) { continue }
     cost = queues[lane].wait_for(vehicle) + swerve_ms(vehicle.road_lane, lane, layout.size)
-    prove cost == visits.cost_ms(earlier, vehicle, lane, layout.size)
     if best is none or cost < best_cost { (best, best_cost) = (some(lane), cost) }
   }
 

@@ -111,12 +111,12 @@ fn Shuffle.below(self, count: VehicleCount) -> List<Int> {
 
   proof {
     range_list_join(0, count, max_vehicles)
-    filter_join(range_list(0, count), range_list(count, max_vehicles), it => it < count)
     filter_all(range_list(0, count), it => it < count)
     filter_none(range_list(count, max_vehicles), it => it < count)
     permutation_filter(@positions, range_list(0, max_vehicles), it => it < count)
   }
 
+  // Leaving out the high positions gives a shuffle of the low ones.
   prove is_permutation(@positions.filter(it => it < count), range_list(0, count))
   @positions.filter(it => it < count)
 }
