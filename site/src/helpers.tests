@@ -32,3 +32,9 @@ pub fn overload_one_booth(tab: BrowserTab) {
   enter_in(tab, "Lanes", "4")
   set_lanes(tab, "Tag Closed Cash Card")
 }
+
+// A browser that's killed loses what it hasn't yet written out, which is up to a minute of `:local`.
+pub fn crash_and_reopen(tab: BrowserTab) {
+  for key in tab.stored_keys(:local) { tab.store(:local, key, none, is_heard: false) }
+  tab.reload()
+}

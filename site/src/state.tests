@@ -1,7 +1,8 @@
 import json
 import test_tabs { BrowserTab, open_tab }
 import ./helpers {
-  enter_in, pinned_lanes, sample_pinned, sample_trial, set_lane, text_of, trial_lanes,
+  crash_and_reopen, enter_in, pinned_lanes, sample_pinned, sample_trial, set_lane, text_of,
+  trial_lanes,
 }
 
 with test_tabs
@@ -62,6 +63,13 @@ test "both plans and their figures outlast a reload" {
   before = text_of(tab, ".panel")
   tab.reload()
   expect text_of(tab, ".panel") == before
+}
+
+test "a plan that has just been pinned outlasts a crash of the browser" {
+  tab = open_tab("/")
+  tab.click("Pin this plan")
+  crash_and_reopen(tab)
+  expect pinned_lanes(tab) == sample_trial
 }
 
 test "two tabs share the plans, and one can't undo the other's work" {
