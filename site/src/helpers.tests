@@ -33,7 +33,8 @@ pub fn overload_one_booth(tab: BrowserTab) {
   set_lanes(tab, "Tag Closed Cash Card")
 }
 
-// A browser that's killed loses what it hasn't yet written out, which is up to a minute of `:local`.
+// A browser that's killed loses what it hasn't yet written out, which is up to a minute of
+// `:local`.
 pub fn crash_and_reopen(tab: BrowserTab) {
   for key in tab.stored_keys(:local) { tab.store(:local, key, none, is_heard: false) }
   tab.reload()

@@ -3,7 +3,7 @@ import random
 import test_tabs { BrowserTab, css, open_tab }
 import ./desk { Desk }
 import ./figures { Figures }
-import ./helpers { enter_in, set_lane, text_of }
+import ./helpers { crash_and_reopen, enter_in, set_lane, text_of }
 import ./plan { LaneCount, Marker, Plan, TripCount, max_lanes, max_trips, min_lanes }
 import ./traffic { Mix, VehicleCount, max_vehicles }
 import ./wording { counted, duration }
@@ -24,6 +24,7 @@ type Step =
   | undo
   | redo
   | reload
+  | crash
 
 type Steps = List<Step> where it.size <= 10
 
@@ -54,7 +55,7 @@ fn Model.follow(edit self, step: Step) {
       @now = later
       @past.push(before)
     }
-    :reload => self = Model { now: before }
+    :reload | :crash => self = Model { now: before }
   }
 
   if step != :undo and step != :redo and @now != before {
@@ -82,6 +83,7 @@ fn perform(tab: BrowserTab, step: Step) {
     :undo => click_if_offered(tab, "Undo")
     :redo => click_if_offered(tab, "Redo")
     :reload => tab.reload()
+    :crash => crash_and_reopen(tab)
   }
 }
 
@@ -120,6 +122,15 @@ test "both panels follow the model through every kind of step" {
     :vehicles(700), :place(:closed, 0), :pin, :lanes(5), :breaks(1), :cash_drops(7), :all_cards,
     :give_traffic, :undo, :undo, :redo, :place(:tag, 2), :redo, :reload, :undo, :copy_to_trial,
     :reset, :undo,
+  ])
+}
+
+test "no kind of step is lost if the browser crashes straight after it" {
+  set_time_limit(120s)
+  check_session([
+    :vehicles(700), :crash, :place(:closed, 0), :crash, :pin, :crash, :lanes(5), :crash,
+    :breaks(1), :crash, :cash_drops(7), :crash, :all_cards, :crash, :give_traffic, :crash,
+    :copy_to_trial, :crash, :reset, :undo, :crash, :lanes(6), :undo, :redo, :crash, :reset, :crash,
   ])
 }
 
