@@ -5,8 +5,14 @@ import ./desk { Desk }
 import ./figures { Figures, whole_hour }
 import ./plan { Edit }
 
-live saved = storage.slot("toll-plaza-desk", Desk(), on.outside_change: follow_other_tab())
-pub live plans = @saved.value
+// `:unsent` is the only area that outlasts a crash of the browser.
+live saved =
+  storage.slot("toll-plaza-desk", Desk(), area: :unsent, on.outside_change: follow_other_tab())
+
+// Earlier versions of the page saved here. These plans stand in until the first step is taken.
+live inherited = storage.slot("toll-plaza-desk", Desk(), area: :local)
+
+pub live plans = @saved.found else @inherited.value
 
 pub var history = undo.History<Desk>.new()
 

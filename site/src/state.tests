@@ -1,5 +1,5 @@
 import json
-import test_tabs { BrowserTab, open_tab }
+import test_tabs { BrowserTab, open_blank_tab, open_tab }
 import ./helpers {
   crash_and_reopen, enter_in, pinned_lanes, sample_pinned, sample_trial, set_lane, text_of,
   trial_lanes,
@@ -72,6 +72,23 @@ test "a plan that has just been pinned outlasts a crash of the browser" {
   expect pinned_lanes(tab) == sample_trial
 }
 
+// This is just as the first version of the page saved it.
+const first_version_save = `{"pinned":{"layout":["tag","cash","closed","card"],`
+  + `"traffic":{"vehicles":400,"mix":{"cash":10,"card":20,"tag":70}},`
+  + `"shift":{"breaks":1,"cash_drops":4}},"trial":{"layout":["cash","cash","card","tag"],`
+  + `"traffic":{"vehicles":500,"mix":{"cash":23,"card":26,"tag":51}},`
+  + `"shift":{"breaks":3,"cash_drops":2}}}`
+
+test "plans that an earlier version saved are taken over" {
+  tab = open_blank_tab()
+  tab.store(:local, "toll-plaza-desk", first_version_save)
+  tab.visit("/")
+  set_lane(tab, 1, "Closed")
+  if each(true, false) { crash_and_reopen(tab) } else { tab.reload() }
+  expect pinned_lanes(tab) == "Tag Cash Closed Card" and trial_lanes(tab) == "Closed Cash Card Tag"
+  expect text_of(tab, ".tally span:first-child") == "400 arrived 500 arrived"
+}
+
 test "two tabs share the plans, and one can't undo the other's work" {
   (first, second) = (open_tab("/"), open_tab("/"))
   set_lane(first, 1, "Tag")
@@ -83,8 +100,8 @@ test "two tabs share the plans, and one can't undo the other's work" {
 test "saved plans that break a rule give way to the sample" {
   tab = open_tab("/")
   set_lane(tab, 1, "Tag")
-  text = tab.stored(:local, "toll-plaza-desk") else panic("nothing was saved")
-  tab.store(:local, "toll-plaza-desk", text.replace(each("51", "3000"), "7000"))
+  text = tab.stored(:unsent, "toll-plaza-desk") else panic("nothing was saved")
+  tab.store(:unsent, "toll-plaza-desk", text.replace(each("51", "3000"), "7000"))
   tab.reload()
   expect trial_lanes(tab) == sample_trial
 }
@@ -111,7 +128,7 @@ test "a pin that couldn't be saved outlasts later edits, which can still be undo
 fn pin_unheard(tab: BrowserTab) {
   var elsewhere = Desk()
   elsewhere.pin()
-  tab.store(:local, "toll-plaza-desk", json.encode(elsewhere), is_heard: false)
+  tab.store(:unsent, "toll-plaza-desk", json.encode(elsewhere), is_heard: false)
 }
 
 test "an edit leaves alone a plan that another tab has pinned, even if this one wasn't told" {
