@@ -106,6 +106,15 @@ test "saved plans that break a rule give way to the sample" {
   expect trial_lanes(tab) == sample_trial
 }
 
+test "the page says so when it can't read the saved plans, until new ones are saved" {
+  tab = open_tab("/")
+  tab.store(each(:unsent, :local), "toll-plaza-desk", first_version_save.replace("500", "7000"))
+  tab.reload()
+  expect tab.is_visible("Your saved plans couldn’t be read.")
+  set_lane(tab, 1, "Tag")
+  expect not tab.is_visible("Your saved plans couldn’t be read.")
+}
+
 test "the page still works when the browser won't save" {
   tab = open_tab("/")
   tab.set_storage_full(true)
