@@ -115,6 +115,29 @@ test "the page says so when it can't read the saved plans, until new ones are sa
   expect not tab.is_visible("Your saved plans couldn’t be read.")
 }
 
+test "however a save is damaged, other plans are never passed off as the saved ones" {
+  set_time_limit(120s)
+  save = first_version_save
+  var damaged = List<Text>()
+  for length in 0..save.size by 100 { damaged.push(save.first_bytes(length)) }
+  for (good, bad) in [
+    ("pinned", "pined"),
+    ("closed", "shut"),
+    (`"closed",`, ""),
+    ("400", "-400"),
+    ("51", "50"),
+  ] {
+    damaged.push(save.replace(good, bad))
+  }
+
+  tab = open_tab("/")
+  for text in damaged + [save] {
+    tab.store(:unsent, "toll-plaza-desk", text)
+    tab.reload()
+    expect tab.is_visible("Your saved plans couldn’t be read.") == (text != save)
+  }
+}
+
 test "the page still works when the browser won't save" {
   tab = open_tab("/")
   tab.set_storage_full(true)
