@@ -1,5 +1,7 @@
 main { max-width: 92rem; margin-inline: auto; padding: 0.25rem clamp(1rem, 2.5vw, 2.5rem) 3rem; }
 
+.unreadable { margin: 0.9rem 0 0; font-family: var(--font-serif); }
+
 .lead, .spread { display: grid; grid-template-columns: 1fr 1fr 14.5rem; gap: 1.75rem; }
 .lead { align-items: center; row-gap: 0.25rem; padding-block: 0.9rem; }
 .lead button { color: var(--ink); font: inherit; text-decoration: underline; }

@@ -59,6 +59,7 @@ view Page() {
 
   <main on.keydown={hear_key(event)}>
     <Toolbar/>
+    if state.is_save_unreadable { <UnreadableNotice/> }
     <Lead/>
     <div class="spread">
       <Plans/>
@@ -97,6 +98,13 @@ view PinButton(disabled: Bool) {
 
 view MatchButton() {
   <button class="link" on.click={state.match_conditions()}>"Give it the trial’s"</button>
+}
+
+view UnreadableNotice() {
+  <p class="unreadable" role="alert">
+    <strong class="spot">"Your saved plans couldn’t be read. "</strong>
+    "Those below aren’t the ones that you left."
+  </p>
 }
 
 view Lead() {

@@ -14,6 +14,9 @@ live inherited = storage.slot("toll-plaza-desk", Desk(), area: :local)
 
 pub live plans = @saved.found else @inherited.value
 
+pub live is_save_unreadable =
+  @saved.found is none and (@saved.is_unreadable or @inherited.is_unreadable)
+
 pub var history = undo.History<Desk>.new()
 
 // An edit that's shown but not yet made, while a marker or a slider is being dragged.

@@ -83,6 +83,7 @@ test "plans that an earlier version saved are taken over" {
   tab = open_blank_tab()
   tab.store(:local, "toll-plaza-desk", first_version_save)
   tab.visit("/")
+  expect not tab.is_visible("Your saved plans couldn’t be read.")
   set_lane(tab, 1, "Closed")
   if each(true, false) { crash_and_reopen(tab) } else { tab.reload() }
   expect pinned_lanes(tab) == "Tag Cash Closed Card" and trial_lanes(tab) == "Closed Cash Card Tag"
