@@ -84,3 +84,11 @@ test "after a slider is interrupted, what shows is what gets pinned" {
   tab.click("Pin this plan")
   expect text_of(tab, "#pinned .tally") == shown
 }
+
+test "Ctrl+Z brings back the lanes that a typed number removed" {
+  tab = open_tab("/")
+  enter_in(tab, "Lanes", "4")
+  tab.press("ctrl+z")
+  tab.press("tab")
+  expect trial_lanes(tab) == sample_trial
+}
