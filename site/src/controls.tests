@@ -1,5 +1,6 @@
 import test_tabs { BrowserTab, css, open_tab }
 import ./helpers { enter_in, pinned_lanes, sample_pinned, sample_trial, text_of, trial_lanes }
+import ./settings { Setting }
 
 with test_tabs
 
@@ -91,4 +92,31 @@ test "Ctrl+Z brings back the lanes that a typed number removed" {
   tab.press("ctrl+z")
   tab.press("tab")
   expect trial_lanes(tab) == sample_trial
+}
+
+test "the keys undo and redo any setting, from the control that set it" {
+  set_time_limit(120s)
+  tab = open_tab("/")
+  before = text_of(tab, ".panel")
+  for setting in Setting.all {
+    number = tab.value(setting.label)
+    for control in ["{setting.label}", "{setting.label} slider"] {
+      enter_in(tab, control, "5")
+      after = text_of(tab, ".panel")
+      expect after != before
+      tab.press_in(control, "ctrl+z")
+      expect text_of(tab, ".panel") == before and tab.value(control) == number
+      tab.press_in(control, "ctrl+shift+z")
+      expect text_of(tab, ".panel") == after and tab.value(control) == "5"
+      tab.click("Undo")
+    }
+  }
+}
+
+test "while a number is being typed, Ctrl+Z leaves the plans alone" {
+  tab = open_tab("/")
+  tab.click("Pin this plan")
+  tab.type("Vehicles", each("12", "", "lots"))
+  tab.press("ctrl+z")
+  expect pinned_lanes(tab) == sample_trial
 }
