@@ -1,13 +1,12 @@
 import icons { Icon }
 import extra/undo
-import widgets/shortcuts
 import widgets/toasts
 import widgets/tooltips
 import ./arranging
 import ./controls { Controls }
 import ./desk { Desk }
-import ./hand
 import ./headline
+import ./keys
 import ./markers { FixedMarkers }
 import ./method { Method }
 import ./panel { Panel }
@@ -32,32 +31,11 @@ claim never uses Storage.set except [state.save]
 claim never uses Desk.pin except [PinButton]
 claim never uses Desk.match_conditions except [MatchButton]
 claim never uses Desk.reset except [Toolbar]
-claim never uses undo.History.undo except [Toolbar, run_shortcut]
-claim never uses undo.History.redo except [Toolbar, run_shortcut]
-
-type Shortcut = undo | redo
-
-const commands = [
-  shortcuts.Command { id: Shortcut.undo, label: "Undo", keys: "mod+z" },
-  shortcuts.Command { id: Shortcut.redo, label: "Redo", keys: "mod+shift+z" },
-]
-
-fn run_shortcut(shortcut: Shortcut) {
-  match shortcut {
-    :undo => state.step_back()
-    :redo => state.step_forward()
-  }
-}
+claim never uses undo.History.undo except [Toolbar, keys.run_shortcut]
+claim never uses undo.History.redo except [Toolbar, keys.run_shortcut]
 
 view Page() {
-  var listener = shortcuts.Listener()
-
-  fn hear_key(press: KeyEvent) {
-    if press.key == "Escape" { hand.let_go() }
-    if @listener.press(press, commands) is some(shortcut) { run_shortcut(shortcut) }
-  }
-
-  <main on.keydown={hear_key(event)}>
+  <main on.keydown={keys.hear(event)}>
     <Toolbar/>
     if state.is_save_unreadable { <UnreadableNotice/> }
     <Lead/>

@@ -1,6 +1,7 @@
 // The column of controls beside the trial plan.
 import widgets/toasts
 import ./arranging { Tray }
+import ./keys
 import ./replay { Replay }
 import ./settings { Setting }
 import ./state
@@ -52,6 +53,7 @@ view Dial(setting: Setting) {
       inputmode="numeric"
       value={@number}
       on.change={enter(setting, value)}
+      on.keydown={if value == "{@number}" { keys.hear_in_settled_field(event) }}
     />
   </div>
 }
