@@ -1,4 +1,4 @@
-import test_tabs { BrowserTab, css, open_tab, role }
+import test_tabs { BrowserTab, css, open_tab, role, wait }
 import ./helpers { pinned_lanes, sample_pinned, sample_trial, text_of, trial_lanes }
 
 with test_tabs
@@ -84,4 +84,16 @@ test "a clicked marker goes back at a second click, or at Escape" {
   expect tab.count(css(".target")) == 8
   if each(true, false) { tab.click("Card marker") } else { tab.press("escape") }
   expect tab.count(css(".target")) == 0
+}
+
+test "a marker lands on the lane that was shown, though the page has scrolled under it" {
+  tab = open_tab("/")
+  start_dragging(tab)
+  tab.point_at(drawing("trial"), 235.0, 30.0)
+  for _ in 0..7 { tab.press("down") }
+  wait(1s)
+  expect tab.bounding_box(css("h1")).y < 0.0
+  shown = trial_lanes(tab)
+  tab.pointer_up()
+  expect shown != sample_trial and trial_lanes(tab) == shown
 }
