@@ -97,3 +97,28 @@ test "a marker lands on the lane that was shown, though the page has scrolled un
   tab.pointer_up()
   expect shown != sample_trial and trial_lanes(tab) == shown
 }
+
+test "however the page moves during a drag, the lane under the pointer is shown and then changed" {
+  set_time_limit(120s)
+  tab = open_tab("/")
+  start_dragging(tab)
+  x = each(245.0, 375.0)
+  if each(true, false) {
+    tab.point_at(drawing("trial"), x, 30.0)
+    for _ in 0..7 { tab.press("down") }
+  } else {
+    tab.point_at(drawing("trial"), x, 330.0)
+    tab.resize(1180, 800)
+  }
+
+  wait(1s)
+  dragged = tab.bounding_box(css(".dragged"))
+  pointer_x = dragged.x + dragged.width / 2.0
+  lane = tab.bounding_boxes(css("#trial .lane")).find_last_where(it => it.x <= pointer_x)
+    else panic("the pointer has left the road")
+  var expected = sample_trial.words().list()
+  expected[lane] = "Closed"
+  expect trial_lanes(tab) == expected.join(" ")
+  tab.pointer_up()
+  expect trial_lanes(tab) == expected.join(" ")
+}
