@@ -50,8 +50,19 @@ fn aim() {
   state.preview(@aimed_lane.map(lane => marker.put_on(lane)))
 }
 
+// The lanes can move under a pointer that's still.
+task follow_page {
+  run while @drag.is_lifted
+
+  loop {
+    await Window.wait_for(["scroll", "resize"])
+    aim()
+  }
+}
+
+// A drop makes the edit that was shown, so it doesn't look for the lane again.
 fn drop() {
-  if lane_under_pointer() is some(lane) { put_on(lane) } else { let_go() }
+  if @aimed_lane is some(lane) { put_on(lane) } else { let_go() }
 }
 
 fn lane_under_pointer() -> Int? {

@@ -102,7 +102,7 @@ test "however the page moves during a drag, the lane under the pointer is shown 
   set_time_limit(120s)
   tab = open_tab("/")
   start_dragging(tab)
-  x = each(245.0, 375.0)
+  x = each(245.0, 355.0)
   if each(true, false) {
     tab.point_at(drawing("trial"), x, 30.0)
     for _ in 0..7 { tab.press("down") }
