@@ -122,3 +122,11 @@ test "however the page moves during a drag, the lane under the pointer is shown 
   tab.pointer_up()
   expect trial_lanes(tab) == expected.join(" ")
 }
+
+test "a marker that's dragged back to the tray is put down" {
+  tab = open_tab("/")
+  start_dragging(tab)
+  tab.point_at("Closed marker", 20.0, 20.0)
+  tab.pointer_up()
+  expect tab.count(css(".target")) == 0
+}
