@@ -130,3 +130,29 @@ test "a marker that's dragged back to the tray is put down" {
   tab.pointer_up()
   expect tab.count(css(".target")) == 0
 }
+
+test "a drag that comes to nothing leaves the page as it was, wherever it began and ended" {
+  set_time_limit(120s)
+  tab = open_tab("/")
+  for start in ["Closed marker", "Lane 1: Cash"] {
+    for (end, is_escaped) in [
+      (start, false),
+      (start, true),
+      ("Pin this plan", false),
+      ("Card marker", false),
+      ("Lane 3: Card", true),
+    ] {
+      tab.hover(start)
+      tab.pointer_down()
+      tab.point_at(drawing("trial"), 460.0, 200.0)
+      if is_escaped { tab.press("escape") }
+      tab.point_at(end, 15.0, 15.0)
+      tab.pointer_up()
+      expect tab.count(css(".dragged, .target, .aim")) == 0 and not tab.is_visible(role(:menu))
+      expect trial_lanes(tab) == sample_trial and tab.is_disabled("Undo")
+    }
+  }
+
+  tab.click("Closed marker")
+  expect tab.count(css(".target")) == 8
+}
