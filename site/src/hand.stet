@@ -1,5 +1,6 @@
 // The marker that the supervisor is holding. She can drag it to a lane, or click it and then a
 // lane.
+import browser
 import page
 import extra/sortable/dragging
 import ./geometry { Road }
@@ -40,6 +41,8 @@ pub fn let_go() {
 }
 
 fn lift(marker: Held) {
+  // Otherwise a drag that ended where it began would also be a click there.
+  @drag.capture_in(document.body)
   @held = marker
   aim()
 }

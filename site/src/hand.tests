@@ -134,7 +134,7 @@ test "a marker that's dragged back to the tray is put down" {
 test "a drag that comes to nothing leaves the page as it was, wherever it began and ended" {
   set_time_limit(120s)
   tab = open_tab("/")
-  for start in ["Closed marker", "Lane 1: Cash"] {
+  for start in [css("#tray-closed"), css("#lane-1")] {
     for (end, is_escaped) in [
       (start, false),
       (start, true),
