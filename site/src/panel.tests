@@ -92,3 +92,12 @@ test "the heaviest traffic at a single booth is still counted exactly" {
   expect text_of(tab, "#trial .queue-note")
     == "Worst queue Drivers in lane 3 wait up to 25 hr 40 min."
 }
+
+test "with no breaks, the note still tells of the booths that lie beyond a live lane" {
+  tab = open_tab("/")
+  enter_in(tab, "Breaks", "0")
+  set_lane(tab, 2, "Card")
+  set_lane(tab, 5, "Card")
+  expect text_of(tab, "#trial .walk-note")
+    == "No break or cash drop crosses a live lane, but 4 booths can only be reached over one."
+}
