@@ -101,3 +101,23 @@ test "with no breaks, the note still tells of the booths that lie beyond a live 
   expect text_of(tab, "#trial .walk-note")
     == "No break or cash drop crosses a live lane, but 4 booths can only be reached over one."
 }
+
+test "the note says that nobody crosses just when no booth is beyond an open lane" {
+  set_time_limit(120s)
+  tab = open_tab("/")
+  enter_in(tab, "Vehicles", "0")
+  enter_in(tab, "Lanes", "4")
+  enter_in(tab, "Breaks", each("0", "1"))
+  enter_in(tab, "Cash drops", each("0", "1"))
+  set_lane(tab, 3, "Closed")
+  markers = ["Cash", "Card", "Tag", "Closed"]
+  for near in markers {
+    set_lane(tab, 1, near)
+    for far in markers {
+      set_lane(tab, 2, far)
+      is_safe = near == "Closed" or far == "Tag" or far == "Closed"
+      expect (text_of(tab, "#trial .walk-note") == "Nobody crosses a live lane.") == is_safe
+      expect (tab.count(css("#trial .crossing")) == 0) == is_safe
+    }
+  }
+}
