@@ -85,6 +85,17 @@ pub view WalkNote(figures: Figures) {
         "each way on {counted(walk.trips, "trip")}: {walk.crossings()} crossings a shift."
       </p>
     }
-    none => <p class="note walk-note">"Nobody crosses a live lane."</p>
+    none => {
+      // A collector who makes no trips still has to get to her booth.
+      cut_off = figures.walks.count(it => not it.crossed.is_empty())
+      <p class="note walk-note">
+        if cut_off == 0 {
+          "Nobody crosses a live lane."
+        } else {
+          "No break or cash drop crosses a live lane, but {counted(cut_off, "booth")} can only be "
+          "reached over one."
+        }
+      </p>
+    }
   }
 }
