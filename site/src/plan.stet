@@ -36,6 +36,8 @@ pub Plan is Json
 
 // Whether the plans differ in nothing but their lanes, which makes them fair to compare.
 pub fn Plan.has_conditions_of(self, other: Plan) -> Bool {
+  claim result == (Plan { ..self, layout: other.layout } == other)
+
   @traffic == other.traffic and @shift == other.shift
 }
 
@@ -58,8 +60,38 @@ pub type Edit =
   | breaks(TripCount)
   | cash_drops(TripCount)
 
+spec fn Edit.touches(self, lane: Int) -> Bool {
+  match self {
+    :place(_, target) => lane == target
+    :swap(from, to) => lane == from or lane == to
+    :arrange(_) => true
+    else => false
+  }
+}
+
 // An edit to a lane that's gone does nothing, since a lane can be removed in the middle of a drag.
 pub fn Plan.edited(take self, change: Edit) -> Plan {
+  spec earlier = old @layout
+
+  // A marker goes where it's put.
+  claim if change is :place(marker, lane) and 0 <= lane < earlier.size {
+    result.layout[lane] == marker
+  }
+
+  claim if change is :swap(from, to) and 0 <= from < earlier.size and 0 <= to < earlier.size {
+    result.layout[to] == earlier[from] and result.layout[from] == earlier[to]
+  }
+
+  claim if change is :arrange(layout) { result.layout == layout }
+
+  // No other lane's marker changes, and moving markers changes none of the numbers.
+  claim every lane in 0..min(earlier.size, result.layout.size) {
+    change.touches(lane) or result.layout[lane] == earlier[lane]
+  }
+
+  claim if change is :place(_, _) | :swap(_, _) { result.layout.size == earlier.size }
+  claim if change is :place(_, _) | :swap(_, _) | :arrange(_) { result.has_conditions_of(old self) }
+
   match change {
     :place(marker, lane) => if @has_lane(lane) { @layout[lane] = marker }
     :swap(from, to) => if @has_lane(from) and @has_lane(to) { @layout.swap(from, to) }
