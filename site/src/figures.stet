@@ -102,6 +102,11 @@ pub fn Figures.refused_payments(self) -> List<Payment> {
   // The note that names these accounts for all who are stranded.
   claim if @minute == whole_hour { result.sum(it => @plan.traffic.paying(it)) == @flow.stranded }
   claim every payment in result { @plan.traffic.paying(payment) > 0 }
+  claim every payment: Payment {
+    if @plan.traffic.paying(payment) > 0 {
+      result.has(payment) == every marker in @plan.layout { not takes(marker, payment) }
+    }
+  }
 
   Payment.all.filter(
     payment => @plan.traffic.paying(payment) > 0 and not @plan.layout.any(it => takes(it, payment))

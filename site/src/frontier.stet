@@ -38,6 +38,11 @@ pub fn Frontier.offer(edit self, candidate: Candidate) {
 pub fn Frontier.shortlist(self) -> List<Candidate> {
   claim every one in result { @kept.has(one) }
 
+  // The safest layout is never left out, and comes first.
+  claim every one in @kept {
+    result.first() is some(safest) and safest.score.crossings <= one.score.crossings
+  }
+
   var listed = List<Candidate>()
   for next in @kept.sorted_by(it => it.score.crossings) {
     if listed.last() is some(last)

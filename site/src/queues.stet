@@ -153,6 +153,8 @@ pub fn Flow.worst_lane(self) -> Int? {
     none => @queues.all(it => it.longest_wait() <= 0)
   }
 
+  claim if result is some(lane) { @queues[lane].longest_wait() != 0 }
+
   longest = try @queues.map(it => it.longest_wait()).max()
   if longest == 0 { return none }
   @queues.find_where(it => it.longest_wait() == longest)

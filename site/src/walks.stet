@@ -104,6 +104,8 @@ pub fn riskiest(walks: [Walk]) -> Walk? {
     walks.all(it => it.trips * it.crossed.size <= worst.trips * worst.crossed.size)
   }
 
+  claim if result is some(worst) { worst.trips > 0 and not worst.crossed.is_empty() }
+
   worst = try walks.max_by(it => (it.crossings(), it.booth))
   if worst.crossings() > 0 { worst } else { none }
 }
