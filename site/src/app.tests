@@ -1,5 +1,5 @@
 import test_tabs { css, open_tab, wait }
-import ./helpers { enter_in }
+import ./helpers { cashless, enter_in, sample_trial, set_lanes, text_of }
 
 with test_tabs
 
@@ -58,4 +58,50 @@ test "the widest plaza fits a phone, a tablet and a laptop" {
 test "nothing that someone does at random breaks the page" {
   set_time_limit(120s)
   open_tab("/").run_random_steps(40)
+}
+
+test "lighter traffic isn't credited to the trial's lanes" {
+  tab = open_tab("/")
+  enter_in(tab, "Vehicles", "2800")
+  expected = "The trial plan spares collectors 102 live-lane crossings a shift, "
+    + "but costs the average driver 7 sec more"
+  expect text_of(tab, "h1") == expected
+  expect tab.texts(css(".totals dd")) == ["32 sec", "178", "26 sec", "76"]
+  expect text_of(tab, "#pinned .tally span:first-child") == "3,000 arrived"
+
+  tab.click("Give it the trial’s")
+  expect text_of(tab, "h1") == expected
+  expect tab.texts(css(".totals dd")) == ["19 sec", "178", "26 sec", "76"]
+}
+
+test "fewer breaks aren't credited to the trial's lanes" {
+  tab = open_tab("/")
+  enter_in(tab, "Breaks", "1")
+  expect text_of(tab, "h1")
+    == "The trial plan spares collectors 50 live-lane crossings a shift, "
+      + "but costs the average driver 24 sec more"
+  expect tab.texts(css(".totals dd")) == ["32 sec", "178", "56 sec", "36"]
+}
+
+test "with the same lanes and other traffic, the headline describes the trial" {
+  tab = open_tab("/")
+  tab.click("Pin this plan")
+  enter_in(tab, "Vehicles", "2000")
+  if each(false, true) { tab.reload() }
+  expect text_of(tab, "h1")
+    == "Drivers wait 8 sec on average, and collectors cross a live lane 76 times a shift"
+  expect tab.texts(css("#pinned .totals dd")) == ["56 sec", "76"]
+}
+
+test "the pinned lanes strand those who bring a payment that only the trial's traffic has" {
+  tab = open_tab("/")
+  enter_in(tab, "Cash %", "0")
+  set_lanes(tab, cashless)
+  tab.click("Pin this plan")
+  enter_in(tab, "Cash %", "23")
+  set_lanes(tab, sample_trial)
+  expect text_of(tab, "h1")
+    == "The trial plan has a lane for everyone, while the pinned one strands 690 drivers"
+  expect tab.texts(css("#pinned .totals dd")) == ["9 sec", "60"]
+  expect text_of(tab, "#pinned .tally span:last-child") == "0 with no lane"
 }

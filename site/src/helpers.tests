@@ -2,6 +2,7 @@ import test_tabs { BrowserTab, css, role }
 
 pub const sample_pinned = "Card Tag Cash Cash Tag Cash Card Card"
 pub const sample_trial = "Cash Cash Card Closed Cash Card Tag Tag"
+pub const cashless = "Card Card Card Closed Card Card Tag Tag"
 
 // The text of everything that matches, with spaces between.
 pub fn text_of(tab: BrowserTab, selector: Str) -> Text { tab.texts(css(selector)).join(" ") }
