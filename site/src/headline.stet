@@ -41,6 +41,8 @@ pub proof fn is_even_handed(one: Score, other: Score) {
 }
 
 pub fn write(pinned: Figures, trial: Figures) -> Text {
+  // Only the lanes may differ, or they'd be credited with what the traffic or the trips did.
+  proved require pinned.plan.has_conditions_of(trial.plan)
   claim if trial.flow.stranded > 0 { result.ends_with(" with no lane that takes their payment") }
 
   if pinned.plan == trial.plan and trial.flow.stranded == 0 { return describe(trial.score()) }

@@ -1,10 +1,12 @@
-// Works the page's controls in any order, and compares both panels with a plain model after each.
+// Works the page's controls in any order, and compares the headline and both panels with a plain
+// model after each.
 import random
 import test_tabs { BrowserTab, css, open_tab }
 import ./desk { Desk }
 import ./figures { Figures }
+import ./headline
 import ./helpers { crash_and_reopen, enter_in, set_lane, text_of }
-import ./plan { LaneCount, Marker, Plan, TripCount, max_lanes, max_trips, min_lanes }
+import ./plan { LaneCount, Layout, Marker, Plan, TripCount, max_lanes, max_trips, min_lanes }
 import ./traffic { Mix, VehicleCount, max_vehicles }
 import ./wording { counted, duration }
 
@@ -105,6 +107,12 @@ fn expect_panel(tab: BrowserTab, id: Str, expected: Plan) {
       + "{counted(expected.shift.cash_drops, "cash drop")} a shift."
 }
 
+// Of the pinned plan, the headline may know nothing but its lanes.
+fn expect_lead(tab: BrowserTab, pinned_layout: Layout, trial: Plan) {
+  baseline = Figures(Plan { layout: pinned_layout, traffic: trial.traffic, shift: trial.shift })
+  expect text_of(tab, "h1") == headline.write(baseline, Figures(trial))
+}
+
 fn check_session(steps: [Step]) {
   tab = open_tab("/")
   var model = Model { now: samples }
@@ -113,6 +121,7 @@ fn check_session(steps: [Step]) {
     model.follow(step)
     expect_panel(tab, "pinned", model.now.pinned)
     expect_panel(tab, "trial", model.now.trial)
+    expect_lead(tab, model.now.pinned.layout, model.now.trial)
   }
 }
 
