@@ -76,6 +76,23 @@ test "a slider shows its effect as it moves, and its whole drag is one step" {
   expect shares(tab) == ["23", "26", "51"] and tab.is_disabled("Undo")
 }
 
+test "while a slider moves, the headline gives its number to both plans' lanes" {
+  tab = open_tab("/")
+  before = text_of(tab, "#pinned")
+  width = tab.bounding_box("Breaks slider").width
+  tab.hover("Breaks slider")
+  tab.pointer_down()
+  tab.point_at("Breaks slider", width, 14.0)
+  expect tab.value("Breaks") == "12" and tab.is_disabled("Undo")
+
+  pinned = 28 * (2 + 3 + 5) + 24 * (0 + 6 + 7)
+  trial = 28 * (0 + 1 + 3) + 24 * (2 + 4)
+  expect text_of(tab, "h1")
+    == "The trial plan spares collectors {pinned - trial} live-lane crossings a shift, "
+      + "but costs the average driver 24 sec more"
+  expect text_of(tab, "#pinned") == before
+}
+
 test "after a slider is interrupted, what shows is what gets pinned" {
   tab = open_tab("/")
   tab.finger_down("Vehicles slider", 48.0, 14.0)

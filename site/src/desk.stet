@@ -40,7 +40,10 @@ pub fn Desk.match_conditions(edit self) {
   claim @pinned.has_conditions_of(@trial)
   claim @pinned.layout == old @pinned.layout and @trial == old @trial
 
-  @pinned = Plan { ..@trial, layout: @pinned.layout }
+  // The headline's two plans stay as they were.
+  claim @pinned.with_conditions_of(@trial) == (old @pinned).with_conditions_of(old @trial)
+
+  @pinned = @pinned.with_conditions_of(@trial)
 }
 
 pub fn Desk.reset(edit self) { self = Desk() }

@@ -1,5 +1,5 @@
 import test_tabs { BrowserTab, css, open_tab, role, wait }
-import ./helpers { pinned_lanes, sample_pinned, sample_trial, text_of, trial_lanes }
+import ./helpers { enter_in, pinned_lanes, sample_pinned, sample_trial, text_of, trial_lanes }
 
 with test_tabs
 
@@ -155,4 +155,17 @@ test "a drag that comes to nothing leaves the page as it was, wherever it began 
 
   tab.click("Closed marker")
   expect tab.count(css(".target")) == 8
+}
+
+test "during a drag, the headline compares the lanes under the trial's trips" {
+  tab = open_tab("/")
+  enter_in(tab, "Breaks", "1")
+  start_dragging(tab)
+  pinned = 6 * (2 + 3 + 5) + 2 * (0 + 6 + 7)
+  trial = 6 * (0 + 2) + 2 * (1 + 3)
+  shown = text_of(tab, "h1")
+  expect shown.starts_with("The trial plan spares collectors {pinned - trial} live-lane")
+  tab.pointer_up()
+  tab.click("Give it the trial’s")
+  expect text_of(tab, "h1") == shown
 }

@@ -45,6 +45,10 @@ pub fn write(pinned: Figures, trial: Figures) -> Text {
   proved require pinned.plan.has_conditions_of(trial.plan)
   claim if trial.flow.stranded > 0 { result.ends_with(" with no lane that takes their payment") }
 
+  // With the same lanes there's nothing to compare, so it describes the trial.
+  claim result.starts_with("Drivers wait ")
+    == (pinned.plan.layout == trial.plan.layout and trial.flow.stranded == 0)
+
   if pinned.plan == trial.plan and trial.flow.stranded == 0 { return describe(trial.score()) }
   "The trial plan {compare(pinned.score(), trial.score())}"
 }

@@ -41,6 +41,13 @@ pub fn Plan.has_conditions_of(self, other: Plan) -> Bool {
   @traffic == other.traffic and @shift == other.shift
 }
 
+// These lanes, under the other plan's traffic and trips.
+pub fn Plan.with_conditions_of(self, other: Plan) -> Plan {
+  claim result.layout == @layout and result.has_conditions_of(other)
+
+  Plan { ..other, layout: copy @layout }
+}
+
 pub const sample = Plan {
   layout: [:card, :tag, :cash, :cash, :tag, :cash, :card, :card],
   traffic: Traffic { vehicles: 3000, mix: Mix { cash: 23, card: 26, tag: 51 } },

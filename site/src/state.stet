@@ -31,12 +31,18 @@ live trial_plan = if @previewed is some(change) {
   @plans.trial
 }
 
+live baseline_plan = @pinned_plan.with_conditions_of(@trial_plan)
+
 pub live pinned = Figures(@pinned_plan)
 pub live trial = Figures(@trial_plan)
+
+// What the headline compares the trial with: the pinned lanes, under the trial's traffic and trips.
+pub live baseline = Figures(@baseline_plan)
 
 // A preview never reaches the pinned figures, and the headline's are always for the whole hour.
 tested claim @pinned.plan == @plans.pinned
 tested claim @pinned.minute == whole_hour and @trial.minute == whole_hour
+tested claim @baseline.plan.layout == @plans.pinned.layout and @baseline.minute == whole_hour
 
 pub fn preview(change: Edit?) { @previewed = change }
 
