@@ -5,7 +5,10 @@ main { max-width: 92rem; margin-inline: auto; padding: 0.25rem clamp(1rem, 2.5vw
 .lead, .spread { display: grid; grid-template-columns: 1fr 1fr 14.5rem; gap: 1.75rem; }
 .lead { align-items: center; row-gap: 0.25rem; padding-block: 0.9rem; }
 .lead button { color: var(--ink); font: inherit; text-decoration: underline; }
-.lead p { min-height: 4lh; margin: 0; color: var(--gray); font: 0.9375rem / 1.3 var(--font-serif); }
+
+/* There's room for the caution, so that a slider doesn't move when dragging it brings that up. */
+.lead p { min-height: 6rem; margin: 0; color: var(--gray); font: 0.9375rem / 1.3 var(--font-serif); }
+.lead .caution { font-size: 0.8125rem; line-height: 1rem; }
 
 /* The headline keeps room for its longest wording, so that lanes don't move during a drag. */
 h1 {
@@ -18,13 +21,13 @@ h1 {
 @media screen and (width < 66rem) {
   .lead, .spread { grid-template-columns: 1fr 1fr; }
   .lead > * { grid-column: 1 / -1; }
-  .lead p { min-height: 2lh; }
+  .lead p { min-height: 2.5rem; }
   h1 { font-size: max(1.3rem, 3vw); }
 }
 
 @media screen and (width < 44rem) {
   .spread { grid-template-columns: minmax(0, 1fr); }
-  .lead p { min-height: 3lh; }
+  .lead p { min-height: 5rem; }
   h1 { min-height: 4lh; }
 }
 

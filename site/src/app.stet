@@ -95,8 +95,11 @@ view Lead() {
       </p>
     } else {
       <p class="caution">
-        <strong class="spot">"Not like for like. "</strong>
-        "The pinned plan keeps the traffic and trips that it was pinned with. "
+        <strong class="spot">
+          "The headline uses the trial’s traffic and trips for both plans. "
+        </strong>
+        "{headline.explain(state.baseline.score())} "
+        "The pinned panel keeps its own traffic and trips. "
         <MatchButton/>
       </p>
     }

@@ -1,5 +1,5 @@
 import test_tabs { css, open_tab, wait }
-import ./helpers { cashless, enter_in, sample_trial, set_lanes, text_of }
+import ./helpers { cashless, caution, enter_in, sample_trial, set_lanes, text_of }
 
 with test_tabs
 
@@ -44,6 +44,23 @@ test "a printout has both plans and the small print, without the controls" {
   expect not tab.is_visible("Pin this plan")
 }
 
+test "a printout has the line beside the headline, without its button" {
+  tab = open_tab("/")
+  enter_in(tab, "Vehicles", "2800")
+  tab.set_printing(true)
+  expect "{text_of(tab, ".caution")} Give it the trial’s"
+    == caution("have an average wait of 19 sec, with 178 crossings")
+}
+
+test "the line beside the headline takes no more room once it has figures" {
+  set_time_limit(120s)
+  tab = open_tab("/")
+  tab.resize(each(320, 704, 1280), 800)
+  before = tab.bounding_box(css(".lead p")).height
+  enter_in(tab, "Vehicles", "6000")
+  expect tab.bounding_box(css(".caution")).height == before
+}
+
 test "the widest plaza fits a phone, a tablet and a laptop" {
   set_time_limit(120s)
   tab = open_tab("/")
@@ -66,6 +83,7 @@ test "lighter traffic isn't credited to the trial's lanes" {
   expected = "The trial plan spares collectors 102 live-lane crossings a shift, "
     + "but costs the average driver 7 sec more"
   expect text_of(tab, "h1") == expected
+  expect text_of(tab, ".caution") == caution("have an average wait of 19 sec, with 178 crossings")
   expect tab.texts(css(".totals dd")) == ["32 sec", "178", "26 sec", "76"]
   expect text_of(tab, "#pinned .tally span:first-child") == "3,000 arrived"
 
@@ -80,6 +98,7 @@ test "fewer breaks aren't credited to the trial's lanes" {
   expect text_of(tab, "h1")
     == "The trial plan spares collectors 50 live-lane crossings a shift, "
       + "but costs the average driver 24 sec more"
+  expect text_of(tab, ".caution") == caution("have an average wait of 32 sec, with 86 crossings")
   expect tab.texts(css(".totals dd")) == ["32 sec", "178", "56 sec", "36"]
 }
 
@@ -102,6 +121,7 @@ test "the pinned lanes strand those who bring a payment that only the trial's tr
   set_lanes(tab, sample_trial)
   expect text_of(tab, "h1")
     == "The trial plan has a lane for everyone, while the pinned one strands 690 drivers"
+  expect text_of(tab, ".caution") == caution("strand 690 drivers, with 60 crossings")
   expect tab.texts(css("#pinned .totals dd")) == ["9 sec", "60"]
   expect text_of(tab, "#pinned .tally span:last-child") == "0 with no lane"
 }

@@ -1,5 +1,7 @@
 import test_tabs { BrowserTab, css, open_tab }
-import ./helpers { enter_in, pinned_lanes, sample_pinned, sample_trial, text_of, trial_lanes }
+import ./helpers {
+  enter_in, equal_terms, pinned_lanes, sample_pinned, sample_trial, text_of, trial_lanes,
+}
 import ./settings { Setting }
 
 with test_tabs
@@ -34,11 +36,11 @@ test "new traffic reaches the pinned plan only when it's asked for" {
   tab = open_tab("/")
   before = text_of(tab, "#pinned")
   enter_in(tab, "Vehicles", "1,200")
-  expect text_of(tab, "#pinned") == before and tab.is_visible("Not like for like.")
+  expect text_of(tab, "#pinned") == before and tab.is_visible(equal_terms)
 
   tab.click("Give it the trial’s")
   expect text_of(tab, ".tally span:first-child") == "1,200 arrived 1,200 arrived"
-  expect pinned_lanes(tab) == sample_pinned and not tab.is_visible("Not like for like.")
+  expect pinned_lanes(tab) == sample_pinned and not tab.is_visible(equal_terms)
 }
 
 test "breaks count at every booth, and cash drops at cash booths" {
@@ -50,7 +52,7 @@ test "breaks count at every booth, and cash drops at cash booths" {
     "23% cash, 26% card, 51% tag. 1 break and 6 cash drops a shift.",
   ]
   expect text_of(tab, ".totals div:last-child dd") == "178 {14 * (0 + 1 + 3) + 2 * (2 + 4)}"
-  expect tab.is_visible("Not like for like.")
+  expect tab.is_visible(equal_terms)
 }
 
 test "lanes can be added to the trial alone" {

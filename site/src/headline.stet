@@ -53,6 +53,17 @@ pub fn write(pinned: Figures, trial: Figures) -> Text {
   "The trial plan {compare(pinned.score(), trial.score())}"
 }
 
+// The figures that the headline took for the pinned lanes, by which a reader can check it.
+pub fn explain(pinned: Score) -> Text {
+  drivers = if pinned.stranded > 0 {
+    "strand {counted(pinned.stranded, "driver")}"
+  } else {
+    "have an average wait of {duration(pinned.wait)}"
+  }
+
+  "The pinned lanes would then {drivers}, with {counted(pinned.crossings, "crossing")}."
+}
+
 fn describe(score: Score) -> Text {
   "Drivers wait {duration(score.wait)} on average, and collectors cross a live lane "
     + "{counted(score.crossings, "time")} a shift"

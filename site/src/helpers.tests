@@ -4,11 +4,19 @@ pub const sample_pinned = "Card Tag Cash Cash Tag Cash Card Card"
 pub const sample_trial = "Cash Cash Card Closed Cash Card Tag Tag"
 pub const cashless = "Card Card Card Closed Card Card Tag Tag"
 
+pub const equal_terms = "The headline uses the trial’s traffic and trips for both plans."
+
 // The text of everything that matches, with spaces between.
 pub fn text_of(tab: BrowserTab, selector: Str) -> Text { tab.texts(css(selector)).join(" ") }
 
 pub fn pinned_lanes(tab: BrowserTab) -> Text { text_of(tab, "#pinned .token") }
 pub fn trial_lanes(tab: BrowserTab) -> Text { text_of(tab, "#trial .token") }
+
+// The line beside the headline, given what the pinned lanes would do.
+pub fn caution(outcome: Str) -> Text {
+  "{equal_terms} The pinned lanes would then {outcome}. "
+    + "The pinned panel keeps its own traffic and trips. Give it the trial’s"
+}
 
 pub fn set_lane(tab: BrowserTab, number: Int, marker: Str) {
   tab.click(css("#lane-{number}"))

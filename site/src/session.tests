@@ -5,8 +5,8 @@ import test_tabs { BrowserTab, css, open_tab }
 import ./desk { Desk }
 import ./figures { Figures }
 import ./headline
-import ./helpers { crash_and_reopen, enter_in, set_lane, text_of }
-import ./plan { LaneCount, Layout, Marker, Plan, TripCount, max_lanes, max_trips, min_lanes }
+import ./helpers { caution, crash_and_reopen, enter_in, set_lane, text_of }
+import ./plan { LaneCount, Marker, Plan, TripCount, max_lanes, max_trips, min_lanes }
 import ./traffic { Mix, VehicleCount, max_vehicles }
 import ./wording { counted, duration }
 
@@ -108,9 +108,21 @@ fn expect_panel(tab: BrowserTab, id: Str, expected: Plan) {
 }
 
 // Of the pinned plan, the headline may know nothing but its lanes.
-fn expect_lead(tab: BrowserTab, pinned_layout: Layout, trial: Plan) {
-  baseline = Figures(Plan { layout: pinned_layout, traffic: trial.traffic, shift: trial.shift })
+fn expect_lead(tab: BrowserTab, pinned: Plan, trial: Plan) {
+  baseline = Figures(Plan { layout: pinned.layout, traffic: trial.traffic, shift: trial.shift })
   expect text_of(tab, "h1") == headline.write(baseline, Figures(trial))
+
+  score = baseline.score()
+  crossings = counted(score.crossings, "crossing")
+  expected = if baseline.plan == pinned {
+    ""
+  } else if score.stranded == 0 {
+    caution("have an average wait of {duration(score.wait)}, with {crossings}")
+  } else {
+    caution("strand {counted(score.stranded, "driver")}, with {crossings}")
+  }
+
+  expect text_of(tab, ".caution") == expected
 }
 
 fn check_session(steps: [Step]) {
@@ -121,7 +133,7 @@ fn check_session(steps: [Step]) {
     model.follow(step)
     expect_panel(tab, "pinned", model.now.pinned)
     expect_panel(tab, "trial", model.now.trial)
-    expect_lead(tab, model.now.pinned.layout, model.now.trial)
+    expect_lead(tab, model.now.pinned, model.now.trial)
   }
 }
 
