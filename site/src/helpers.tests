@@ -4,6 +4,7 @@ pub const sample_pinned = "Card Tag Cash Cash Tag Cash Card Card"
 pub const sample_trial = "Cash Cash Card Closed Cash Card Tag Tag"
 pub const cashless = "Card Card Card Closed Card Card Tag Tag"
 
+pub const no_wait = "— Not all can pay"
 pub const equal_terms = "The headline uses the trial’s traffic and trips for both plans."
 
 // The text of everything that matches, with spaces between.

@@ -1,5 +1,5 @@
 import test_tabs { BoundingBox, css, open_tab }
-import ./helpers { enter_in, overload_one_booth, set_lane, set_lanes, text_of }
+import ./helpers { cashless, enter_in, no_wait, overload_one_booth, set_lane, set_lanes, text_of }
 
 with test_tabs
 
@@ -71,6 +71,33 @@ test "closing every lane strands everyone, and the headline says so" {
   tab.click("Pin this plan")
   expect text_of(tab, "h1")
     == "The trial plan leaves 3,000 drivers with no lane that takes their payment"
+}
+
+test "a plan with no lane for cash has no average wait, in either panel" {
+  tab = open_tab("/")
+  set_lanes(tab, cashless)
+  expect text_of(tab, "h1")
+    == "The trial plan leaves 690 drivers with no lane that takes their payment"
+  expect tab.texts(css("#trial .totals dd")) == [no_wait, "60"]
+  expect text_of(tab, "#trial .tally")
+    == "3,000 arrived = 2,304 served + 6 queued + 690 with no lane"
+
+  tab.click("Pin this plan")
+  enter_in(tab, "Cash %", "0")
+  expect text_of(tab, "h1")
+    == "Drivers wait 9 sec on average, and collectors cross a live lane 60 times a shift"
+  expect tab.texts(css(".totals dd")) == [no_wait, "60", "9 sec", "60"]
+}
+
+test "with every lane closed there's no average wait, even before anyone has come" {
+  tab = open_tab("/")
+  set_lanes(tab, "Closed ".repeat(8))
+  expect tab.texts(css("#trial .totals dd")) == [no_wait, "0"]
+  expect text_of(tab, "#trial .tally span:last-child") == "3,000 with no lane"
+
+  tab.type("Minute of the hour", "0")
+  expect tab.texts(css("#trial .totals dd")) == [no_wait, "0"]
+  expect text_of(tab, "#trial .tally span:last-child") == "0 with no lane"
 }
 
 test "with no traffic there are no queues, but open lanes are still live" {
