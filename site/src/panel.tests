@@ -100,6 +100,26 @@ test "with every lane closed there's no average wait, even before anyone has com
   expect text_of(tab, "#trial .tally span:last-child") == "0 with no lane"
 }
 
+test "a wait is shown just when the hour's only driver can pay, wherever the replay is" {
+  set_time_limit(120s)
+  tab = open_tab("/")
+  enter_in(tab, "Vehicles", "1")
+  enter_in(tab, "Lanes", "4")
+  marker = each("Cash", "Card", "Tag")
+  set_lanes(tab, "{marker} Closed Closed")
+  for payment in ["Cash", "Card", "Tag"] {
+    enter_in(tab, "{payment} %", "100")
+    tab.click("Pin this plan")
+    can_pay = marker == payment or (marker == "Cash" and payment == "Card")
+    expected = if can_pay { "0 sec" } else { no_wait }
+    for minute in ["0", "30", "60"] {
+      tab.type("Minute of the hour", minute)
+      expect text_of(tab, ".totals div:first-child dd") == "{expected} {expected}"
+      expect tab.has_text(css(".lead"), " sec") == can_pay
+    }
+  }
+}
+
 test "with no traffic there are no queues, but open lanes are still live" {
   tab = open_tab("/")
   enter_in(tab, "Vehicles", "0")

@@ -5,7 +5,7 @@ import test_tabs { BrowserTab, css, open_tab }
 import ./desk { Desk }
 import ./figures { Figures }
 import ./headline
-import ./helpers { caution, crash_and_reopen, enter_in, set_lane, text_of }
+import ./helpers { caution, crash_and_reopen, enter_in, no_wait, set_lane, text_of }
 import ./plan { LaneCount, Marker, Plan, TripCount, max_lanes, max_trips, min_lanes }
 import ./traffic { Mix, VehicleCount, max_vehicles }
 import ./wording { counted, duration }
@@ -94,8 +94,8 @@ fn expect_panel(tab: BrowserTab, id: Str, expected: Plan) {
   figures = Figures(expected)
   (flow, score, mix) = (figures.flow, figures.score(), expected.traffic.mix)
   expect text_of(tab, "#{id} .token") == expected.layout.map(it => it.label).join(" ")
-  expect text_of(tab, "#{id} .totals dd")
-    == "{duration(score.wait)} {score.crossings.with_commas()}"
+  average = if flow.stranded == 0 { duration(score.wait) } else { no_wait }
+  expect text_of(tab, "#{id} .totals dd") == "{average} {score.crossings.with_commas()}"
   expect text_of(tab, "#{id} .served, #{id} .queued")
     == flow.queues.map(it => "{it.served.with_commas()} {it.queued.with_commas()}").join(" ")
   tally: List<Int> = [expected.traffic.vehicles, flow.served(), flow.queued(), flow.stranded]
