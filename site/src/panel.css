@@ -6,6 +6,7 @@ h2 { margin: 0 auto 0 0; white-space: nowrap; }
 .totals { display: grid; grid-template-columns: 10.75rem 1fr; margin: 0 0 0.6rem; }
 .totals dt { color: var(--gray); font-size: 0.75rem; line-height: 1.2; }
 .totals dd { margin: 0; font-size: 1.375rem; font-weight: 700; line-height: 1.2; }
+.totals small { color: var(--spot); font-size: 0.8125rem; line-height: 1; }
 
 .tally {
   margin: 0.5rem 0 0;

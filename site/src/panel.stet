@@ -43,7 +43,15 @@ pub view Panel(title: Str, figures: Figures, buttons: view(), markers: view(), .
 
 view Totals(score: Score) {
   <dl class="totals">
-    <div><dt>"Average wait"</dt><dd>{duration(score.wait)}</dd></div>
+    <div>
+      <dt>"Average wait"</dt>
+      // The stranded aren't in the average, so it would flatter a plan that has any.
+      if score.stranded > 0 {
+        <dd>"— " <small>"Not all can pay"</small></dd>
+      } else {
+        <dd>{duration(score.wait)}</dd>
+      }
+    </div>
     <div><dt>"Live-lane crossings a shift"</dt><dd>{score.crossings.with_commas()}</dd></div>
   </dl>
 }
