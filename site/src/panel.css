@@ -1,7 +1,9 @@
 .panel { container-type: inline-size; min-width: 0; border-top: 2px solid var(--ink); }
 header { display: flex; align-items: center; gap: 0.25rem; height: 2.75rem; }
 h2 { margin: 0 auto 0 0; white-space: nowrap; }
-.drawing { position: relative; }
+
+/* A side note stands 20cqw down the drawing, and in a narrow panel can be six lines, or 87px, tall. */
+.drawing { position: relative; margin-top: max(0px, 90px - 20cqw); }
 
 .totals { display: grid; grid-template-columns: 10.75rem 1fr; margin: 0 0 0.6rem; }
 .totals dt { color: var(--gray); font-size: 0.75rem; line-height: 1.2; }
