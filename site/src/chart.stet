@@ -8,12 +8,11 @@ import ./wording { duration }
 
 pub view Chart(candidates: [Candidate]) {
   live trial = state.trial.score()
-  live pinned = state.pinned.score()
+  live pinned = state.baseline.score()
 
-  // A plan that strands drivers, or has other traffic, could look like a bargain without being one.
+  // A plan that strands drivers could look like a bargain without being one.
   live shows_trial = @trial.stranded == 0
-  live shows_pinned =
-    @pinned.stranded == 0 and state.pinned.plan.has_conditions_of(state.trial.plan)
+  live shows_pinned = @pinned.stranded == 0
   live scale = Axes.fitting(candidates.map(it => it.score) + [@trial, @pinned])
 
   <svg viewBox="0 0 560 500" role="img" aria-label="The listed layouts, by crossings and wait">

@@ -1,5 +1,5 @@
-import test_tabs { css, open_tab, wait }
-import ./helpers { overload_one_booth, set_lane, text_of }
+import test_tabs { BrowserTab, css, open_tab, wait }
+import ./helpers { cashless, enter_in, overload_one_booth, set_lane, set_lanes, text_of }
 
 with test_tabs
 
@@ -19,12 +19,44 @@ test "the trial is plotted at its own figures, and a dot can be clicked to try i
   expect tab.texts(css("#trial .totals dd")) == ["1 sec", "10"]
 }
 
-test "a plan is left off the chart if it has other traffic, or strands drivers" {
+// Reads the scales from the chart's own ticks.
+fn expect_pinned_ring_at(tab: BrowserTab, seconds: Int, crossings: Int) {
+  ticks = tab.texts(css("#suggestions .count")).filter_map(it => it.replace(",", "").to_int())
+  expect text_of(tab, ".wait").ends_with(" 2 hr")
+  scale = Axes { crossings: ticks, waits: [0, 7200] }
+  point = scale.point(Score { wait: seconds, crossings, stranded: 0 })
+  expect tab.attribute(css(".ring.pinned"), "transform") == "translate({point.text()})"
+}
+
+test "the pinned ring has the figures that the headline uses" {
+  tab = open_tab("/")
+  enter_in(tab, "Vehicles", "2800")
+  enter_in(tab, "Breaks", "1")
+  wait(2s)
+  expect_pinned_ring_at(tab, 19, 86)
+}
+
+test "the trial is left off the chart if it strands drivers" {
   tab = open_tab("/")
   overload_one_booth(tab)
   wait(1s)
-  expect text_of(tab, ".ring text") == "Trial"
-  tab.click("Give it the trial’s")
+  expect text_of(tab, ".ring text") == "Pinned Trial"
   set_lane(tab, 3, "Card")
   expect text_of(tab, ".ring text") == "Pinned"
+}
+
+test "the pinned lanes are left off just when they'd strand some of the trial's traffic" {
+  tab = open_tab("/")
+  enter_in(tab, "Vehicles", "100")
+  set_lanes(tab, cashless)
+  tab.click("Pin this plan")
+  set_lane(tab, 1, "Cash")
+  enter_in(tab, "Cash %", "0")
+  wait(2s)
+  expect text_of(tab, ".ring text") == "Pinned Trial"
+
+  tab.click("Give it the trial’s")
+  enter_in(tab, "Cash %", "23")
+  wait(2s)
+  expect text_of(tab, ".ring text") == "Trial"
 }
