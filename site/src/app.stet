@@ -60,7 +60,7 @@ view Plans() {
         "Copy to the trial"
       </button>
     }
-    view markers() { <FixedMarkers layout={state.pinned.plan.layout}/> }
+    view markers() { <FixedMarkers shown={state.pinned.plan}/> }
   </Panel>
   <Panel id="trial" title="Trial plan" figures={state.trial}>
     view buttons() { <PinButton disabled={@are_same}/> }
@@ -94,12 +94,13 @@ view Lead() {
         "plan, and see who pays for the change."
       </p>
     } else {
+      differences = headline.differences(state.pinned.plan, state.baseline.plan)
       <p class="caution">
         <strong class="spot">
-          "The headline uses the trial’s traffic and trips for both plans. "
+          "The headline uses the trial’s {differences.names} for both plans. "
         </strong>
         "{headline.explain(state.baseline.score())} "
-        "The pinned panel keeps its own traffic and trips. "
+        "The pinned panel keeps {differences.kept}. "
         <MatchButton/>
       </p>
     }

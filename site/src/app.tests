@@ -59,6 +59,10 @@ test "the line beside the headline takes no more room once it has figures" {
   before = tab.bounding_box(css(".lead p")).height
   enter_in(tab, "Vehicles", "6000")
   expect tab.bounding_box(css(".caution")).height == before
+  tab.click("Building on the right")
+  expect tab.bounding_box(css(".caution")).height == before
+  enter_in(tab, "Vehicles", "3000")
+  expect tab.bounding_box(css(".caution")).height == before
 }
 
 test "the widest plaza fits a phone, a tablet and a laptop" {

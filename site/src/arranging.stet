@@ -26,13 +26,14 @@ pub view Tray() {
 
 pub view MovableMarkers() {
   live layout = state.trial.plan.layout
+  live road = Road(state.trial.plan)
 
   if hand.aimed_lane is some(lane) {
     <svg class="aim" viewBox="0 0 {geometry.width} {geometry.height}" aria-hidden="true">
-      <path d={Road { lane_count: @layout.size }.outline(lane)}/>
+      <path d={@road.outline(lane)}/>
     </svg>
   }
-  <MarkerRow lane_count={@layout.size}>
+  <MarkerRow road={@road}>
     for lane, marker in @layout key lane {
       <div class="lane">
         <LaneMenu lane={lane} marker={marker}/>

@@ -8,7 +8,7 @@ pub const top = 40.0
 pub const bottom = 452.0
 
 const wait_marks: List<Int> = [0, 10, 30, 120, 600, 1800, 7200, 18_000, 54_000]
-const crossing_steps: List<Int> = [5, 10, 25, 50, 100, 250, 500]
+const crossing_steps: List<Int> = [5, 10, 25, 50, 100, 250, 500, 1000]
 
 // Each list has an axis's ticks, from zero to its end.
 pub data Axes { crossings: List<Int>, waits: List<Int> }

@@ -1,5 +1,5 @@
 import ./figures { Figures }
-import ./plan { Marker, Plan, Shift, max_lanes, max_trips }
+import ./plan { Access, Marker, Plan, Shift, max_lanes, max_trips }
 import ./traffic { Mix, Traffic, max_vehicles }
 
 test "the emptiest, the slowest and the most walked plans all fit on the chart" {
@@ -8,6 +8,7 @@ test "the emptiest, the slowest and the most walked plans all fit on the chart" 
     layout: List.filled_by(max_lanes, lane => if lane < booths { Marker.cash } else { :closed }),
     traffic: Traffic { vehicles: max_vehicles, mix: Mix { cash: 100, card: 0, tag: 0 } },
     shift: Shift { breaks: max_trips, cash_drops: max_trips },
+    access: Access { building: each(:left, :right) },
   }
 
   score = Figures(extreme).score()

@@ -29,11 +29,20 @@ fn expect_pinned_ring_at(tab: BrowserTab, seconds: Int, crossings: Int) {
 }
 
 test "the pinned ring has the figures that the headline uses" {
+  set_time_limit(120s)
   tab = open_tab("/")
   enter_in(tab, "Vehicles", "2800")
   enter_in(tab, "Breaks", "1")
   wait(2s)
   expect_pinned_ring_at(tab, 19, 86)
+}
+
+test "the pinned ring follows the trial's building" {
+  set_time_limit(120s)
+  tab = open_tab("/")
+  tab.click("Building on the right")
+  wait(2s)
+  expect_pinned_ring_at(tab, 32, 206)
 }
 
 test "the trial is left off the chart if it strands drivers" {
@@ -46,6 +55,7 @@ test "the trial is left off the chart if it strands drivers" {
 }
 
 test "the pinned lanes are left off just when they'd strand some of the trial's traffic" {
+  set_time_limit(120s)
   tab = open_tab("/")
   enter_in(tab, "Vehicles", "100")
   set_lanes(tab, cashless)

@@ -16,12 +16,14 @@ h2 { margin: 0; font-size: 0.875rem; line-height: 2.25rem; }
   margin-bottom: 0.25rem;
 }
 
-.dial label { font-size: 0.8125rem; font-weight: 400; white-space: nowrap; }
+.dial > :first-child { font-size: 0.8125rem; font-weight: 400; white-space: nowrap; }
+.dial .segmented { grid-column: span 2; width: 100%; }
+.dial button { flex: 1; }
 .dial input { width: 100%; min-width: 0; height: 1.75rem; min-height: 0; --ring: var(--ink); }
 .dial input[inputmode] { padding: 0 0.4rem; text-align: end; font-variant-numeric: tabular-nums; }
 
 @media screen and (46rem <= width < 60rem) {
-  section:nth-child(-n + 2) { grid-row: span 2; }
+  section:nth-child(3) { grid-row: span 2; }
 }
 
 @media screen and (width < 66rem) {

@@ -2,6 +2,7 @@
 import widgets/toasts
 import ./arranging { Tray }
 import ./keys
+import ./plan { Side }
 import ./replay { Replay }
 import ./settings { Setting }
 import ./state
@@ -12,6 +13,10 @@ pub view Controls() {
       <h2>"Drag onto a lane"</h2>
       <Tray/>
       <Dial setting={:lanes}/>
+    </section>
+    <section>
+      <h2>"Your plaza and crew"</h2>
+      <BuildingSide/>
     </section>
     <section>
       <h2>"Traffic in the busiest hour"</h2>
@@ -30,6 +35,24 @@ pub view Controls() {
       <Replay/>
     </section>
   </aside>
+}
+
+view BuildingSide() {
+  <div class="dial">
+    <span>"Building"</span>
+    <div class="segmented">
+      for side in Side.all {
+        <button
+          class="small"
+          aria-label="Building on the {side.name}"
+          aria-pressed={state.trial.plan.access.building == side}
+          on.click={state.apply(:building(side))}
+        >
+          {side.label}
+        </button>
+      }
+    </div>
+  </div>
 }
 
 // A slider to explore with, and a field for an exact number.

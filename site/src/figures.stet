@@ -49,7 +49,7 @@ pub fn Figures.new(plan: Plan, minute: Minute = whole_hour) -> Figures uses noth
   claim counts.fit_vehicles(result.flow, plan.layout, came)
   claim if minute == whole_hour { counts.fit_traffic(result.flow, plan.layout, plan.traffic) }
 
-  claim walks.are_right(result.walks, plan.layout, plan.shift)
+  claim walks.are_right(result.walks, plan.layout, plan.shift, plan.access)
   claim every walk in result.walks {
     every lane in walk.crossed { plan.layout[lane] != :closed }
   }
@@ -59,7 +59,13 @@ pub fn Figures.new(plan: Plan, minute: Minute = whole_hour) -> Figures uses noth
   vehicles = plan.traffic.arrivals()
   flow = queues.run(plan.layout, vehicles[..arrived], count_at_ms)
   proof counts.always_fit(flow, plan.layout, vehicles[..arrived], count_at_ms)
-  Figures { plan, minute, arrived, flow, walks: walks.to_booths(plan.layout, plan.shift) }
+  Figures {
+    plan,
+    minute,
+    arrived,
+    flow,
+    walks: walks.to_booths(plan.layout, plan.shift, plan.access),
+  }
 }
 
 // What a score has to be, in terms of the plan alone.
@@ -67,7 +73,7 @@ pub spec fn Score.is_right_for(self, plan: Plan) -> Bool {
   vehicles = plan.traffic.arrivals()
   made = visits.of(plan.layout, vehicles)
   visits.is_average(@wait, made.sum(it => it.wait_ms()), made.size)
-    and @crossings == walks.total_crossings(plan.layout, plan.shift)
+    and @crossings == walks.total_crossings(plan.layout, plan.shift, plan.access)
     and @stranded == vehicles.count(it => not visits.has_a_lane(plan.layout, it))
 }
 
@@ -76,7 +82,7 @@ pub spec fn are_totals_of(plan: Plan, flow: Flow, all_walks: [Walk]) -> Bool {
   flow.counts(visits.of(plan.layout, vehicles), ms_per_hour)
     and flow.stranded == vehicles.count(it => not visits.has_a_lane(plan.layout, it))
     and all_walks.sum(it => 2 * it.trips * it.crossed.size)
-      == walks.total_crossings(plan.layout, plan.shift)
+      == walks.total_crossings(plan.layout, plan.shift, plan.access)
 }
 
 pub fn Figures.score(self) -> Score {

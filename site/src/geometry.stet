@@ -1,5 +1,7 @@
 // Where things are in the overhead drawing, in the units of its viewBox. Traffic runs down the
 // page.
+import ./plan { Plan, Side }
+import ./walks { Walk }
 
 pub const width = 560.0
 pub const height = 516.0
@@ -8,7 +10,8 @@ pub const booth_y = 312.0
 pub const markers_y = 412.0
 pub const road_end_y = 466.0
 
-const center_x = 316.0
+// The road is this far from the middle of the drawing, which leaves room for the building.
+const off_center = 36.0
 const widest_plaza = 484.0
 const widest_lane = 59.0
 
@@ -22,7 +25,11 @@ const last_car_y = 42.0
 
 pub data Point { x: F64, y: F64 }
 pub data Pose { x: F64, y: F64, degrees: F64 = 0.0 }
-pub data Road { lane_count: Int }
+pub data Road { lane_count: Int, building: Side }
+
+pub fn Road.new(drawn: Plan) -> Road {
+  Road { lane_count: drawn.layout.size, building: drawn.access.building }
+}
 
 pub fn Point.text(self) -> Text { "{@x.to_fixed(1)} {@y.to_fixed(1)}" }
 
@@ -38,11 +45,17 @@ pub fn Road.lane_width(self) -> F64 { min(widest_lane, widest_plaza / F64(@lane_
 fn Road.x_at(self, across: F64, y: F64) -> F64 {
   along = ((y - fan_start_y) / (fan_end_y - fan_start_y)).clamp(0.0, 1.0)
   spread = road_scale + (1.0 - road_scale) * along * along * (3.0 - 2.0 * along)
+  center_x = width / 2.0 + (if @building == :left { off_center } else { -off_center })
   center_x + (across - F64(@lane_count) / 2.0) * @lane_width() * spread
 }
 
 // A lane's left edge, which is where its booth stands.
 pub fn Road.edge_x(self, lane: Int) -> F64 { @x_at(F64(lane), booth_y) }
+
+// A place that's this far from the road, on the building's side.
+pub fn Road.beside_x(self, gap: F64) -> F64 {
+  if @building == :left { @edge_x(0) - gap } else { @edge_x(@lane_count) + gap }
+}
 
 pub fn Road.middle_x(self, lane: Int, y: F64 = booth_y) -> F64 { @x_at(F64(lane) + 0.5, y) }
 
@@ -84,7 +97,8 @@ pub fn Road.queue(self, lane: Int, length: Int) -> List<Pose> {
 }
 
 // Each footpath has a row of its own. Nearer booths get the upper rows, so no two paths meet.
-pub fn footpath_y(row: Int, row_count: Int) -> F64 {
+pub fn footpath_y(walk: Walk, all_walks: [Walk]) -> F64 {
+  row = all_walks.count(it => it.length() < walk.length())
   (top, bottom) = (booth_y + 22.0, markers_y - 4.0)
-  top + (bottom - top) * (F64(row) + 0.5) / F64(row_count)
+  top + (bottom - top) * (F64(row) + 0.5) / F64(all_walks.size)
 }

@@ -1,7 +1,7 @@
 import ./plan { max_lanes, min_lanes }
 
 test "a queue starts at its own booth, and its cars never touch or leave the drawing" {
-  road = Road { lane_count: each(min_lanes..=max_lanes) }
+  road = Road { lane_count: each(min_lanes..=max_lanes), building: each(:left, :right) }
   var cars = List<Pose>()
   for lane in 0..road.lane_count {
     poses = road.queue(lane, 1000)

@@ -76,5 +76,5 @@ fn lane_under_pointer() -> Int? {
     y: (@drag.pointer.y - box.y) * scale,
   }
 
-  Road { lane_count: state.plans.trial.layout.size }.lane_at(point)
+  Road(state.plans.trial).lane_at(point)
 }

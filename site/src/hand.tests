@@ -169,3 +169,11 @@ test "during a drag, the headline compares the lanes under the trial's trips" {
   tab.click("Give it the trial’s")
   expect text_of(tab, "h1") == shown
 }
+
+test "markers land on the right lanes when the building has moved the road" {
+  tab = open_tab("/")
+  tab.click("Building on the right")
+  tab.drag("Lane 1: Cash", "Lane 8: Tag")
+  tab.drag("Closed marker", "Lane 2: Cash")
+  expect trial_lanes(tab) == "Tag Closed Card Closed Cash Card Tag Cash"
+}

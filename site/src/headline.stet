@@ -1,5 +1,6 @@
 // Says in one sentence what the trial plan gains and loses against the pinned one.
 import ./figures { Figures, Score }
+import ./plan { Plan }
 import ./wording { counted, duration }
 
 type Verdict = strands | rescues | level | better | worse | safer_but_slower | faster_but_riskier
@@ -41,7 +42,7 @@ pub proof fn is_even_handed(one: Score, other: Score) {
 }
 
 pub fn write(pinned: Figures, trial: Figures) -> Text {
-  // Only the lanes may differ, or they'd be credited with what the traffic or the trips did.
+  // Only the lanes may differ, or they'd be credited with what the other conditions did.
   proved require pinned.plan.has_conditions_of(trial.plan)
   claim if trial.flow.stranded > 0 { result.ends_with(" with no lane that takes their payment") }
 
@@ -51,6 +52,23 @@ pub fn write(pinned: Figures, trial: Figures) -> Text {
 
   if pinned.plan == trial.plan and trial.flow.stranded == 0 { return describe(trial.score()) }
   "The trial plan {compare(pinned.score(), trial.score())}"
+}
+
+// How the line beside the headline words what differs. It has no room to name all four twice.
+pub table Differences | names: Str                            | kept: Str {
+  numbers             | "traffic and trips"                   | "its own traffic and trips"
+  access              | "building and stairs"                 | "its own building and stairs"
+  both                | "traffic, trips, building and stairs" | "its own"
+}
+
+// `baseline` is the pinned plan under conditions other than its own.
+pub fn differences(pinned: Plan, baseline: Plan) -> Differences {
+  if pinned.access == baseline.access { return :numbers }
+  if pinned.traffic == baseline.traffic and pinned.shift == baseline.shift {
+    :access
+  } else {
+    :both
+  }
 }
 
 // The figures that the headline took for the pinned lanes, by which a reader can check it.

@@ -1,7 +1,7 @@
 // The markers that say what each lane is.
 import icons { Icon }
 import ./geometry { Road, percent_across }
-import ./plan { Marker }
+import ./plan { Marker, Plan }
 
 pub view Token(marker: Marker) {
   <span class="token token-{marker.name}">
@@ -16,22 +16,20 @@ pub view Token(marker: Marker) {
 }
 
 // Lays its children over the drawing, one on each lane.
-pub view MarkerRow(lane_count: Int, children: view()) {
-  live road = Road { lane_count }
-
+pub view MarkerRow(road: Road, children: view()) {
   <div
     class="marker-row"
     style.top="{geometry.markers_y / geometry.height * 100.0}%"
-    style.left="{percent_across(@road.edge_x(0))}%"
-    style.width="{percent_across(@road.lane_width() * F64(lane_count))}%"
+    style.left="{percent_across(road.edge_x(0))}%"
+    style.width="{percent_across(road.lane_width() * F64(road.lane_count))}%"
   >
     children()
   </div>
 }
 
-pub view FixedMarkers(layout: [Marker]) {
-  <MarkerRow lane_count={layout.size}>
-    for lane, marker in layout key lane { <div><Token marker={marker}/></div> }
+pub view FixedMarkers(shown: Plan) {
+  <MarkerRow road={Road(shown)}>
+    for lane, marker in shown.layout key lane { <div><Token marker={marker}/></div> }
   </MarkerRow>
 }
 

@@ -22,8 +22,8 @@ pub view Method() {
       <strong>"The walks. "</strong>
       "Every collector walks to the building and back for each break, and those in cash booths for "
       "each cash drop too. The walks that begin and end a shift aren’t counted. Any open lane is "
-      "live, however quiet, and nobody crosses their own. The plaza and its rates are invented, so "
-      "use the figures to compare plans and not to forecast."
+      "live, however quiet, and a walk from the right crosses the collector’s own. The sample plaza "
+      "and its rates are invented, so use the figures to compare plans and not to forecast."
     </p>
   </footer>
 }

@@ -9,8 +9,6 @@ import ./wording { counted, duration, either }
 const shelf_y = 112.0
 const shelf_width = 132.0
 
-fn road_of(figures: Figures) -> Road { Road { lane_count: figures.plan.layout.size } }
-
 // The worst queue's note takes the nearer side of the road, which leaves the other for the
 // stranded.
 fn is_worst_on_left(figures: Figures) -> Bool {
@@ -18,23 +16,25 @@ fn is_worst_on_left(figures: Figures) -> Bool {
 }
 
 pub view Leaders(figures: Figures) {
-  live road = road_of(figures)
+  live road = Road(figures.plan)
 
   if figures.flow.worst_lane() is some(lane) {
     // The line goes to a car that's well below the note, or to the booth if the queue has cleared.
     cars = @road.queue(lane, figures.flow.queues[lane].queued)
     y = cars.last_where(it => it.y > shelf_y + 45.0)?.y else booth_y
+    is_by_building = is_worst_on_left(figures) == (@road.building == :left)
+    inset = shelf_width / (if is_by_building { 2.0 } else { 4.0 })
     (start_x, gap) = if is_worst_on_left(figures) {
-      (shelf_width / 2.0, -9.0)
+      (inset, -9.0)
     } else {
-      (geometry.width - shelf_width / 4.0, 9.0)
+      (geometry.width - inset, 9.0)
     }
     end_x = @road.middle_x(lane, y: y) + gap
     <path class="leader to-queue" d="M {start_x} {shelf_y} Q {start_x} {y} {end_x} {y}"/>
   }
-  for row, walk in figures.walks {
+  for walk in figures.walks {
     if walks.riskiest(figures.walks) != walk { continue }
-    y = footpath_y(row, figures.walks.size)
+    y = footpath_y(walk, figures.walks)
     <path class="leader to-walk" d="M {@road.edge_x(walk.booth)} {y} V {geometry.height + 6.0}"/>
   }
 }
@@ -78,7 +78,7 @@ view SideNote(is_on_left: Bool, children: view(), ...p) {
 pub view WalkNote(figures: Figures) {
   match walks.riskiest(figures.walks) {
     some(walk) => {
-      leader = percent_across(road_of(figures).edge_x(walk.booth))
+      leader = percent_across(Road(figures.plan).edge_x(walk.booth))
       <p class="note walk-note pointing" style.margin-left="{(leader - 38.0).clamp(0.0, 24.0)}%">
         <strong>"Riskiest walk "</strong>
         "Lane {walk.booth + 1}’s collector crosses {counted(walk.crossed.size, "live lane")} "

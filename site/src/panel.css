@@ -18,6 +18,6 @@ h2 { margin: 0 auto 0 0; white-space: nowrap; }
   font-size: 0.8125rem;
 }
 
-.conditions { margin: 0; color: var(--gray); font-size: 0.75rem; }
+.conditions, .ways-in { margin: 0; color: var(--gray); font-size: 0.75rem; }
 .tally span { white-space: nowrap; }
 .tally span:not(.spot) b { color: var(--ink); }

@@ -3,7 +3,7 @@ import ./figures { Figures, Score, whole_hour }
 import ./footpaths { Footpaths }
 import ./geometry { Road }
 import ./notes
-import ./plan { Shift }
+import ./plan { Access, Shift }
 import ./plaza { Plaza }
 import ./queues { Flow }
 import ./replay
@@ -18,7 +18,7 @@ pub view Panel(title: Str, figures: Figures, buttons: view(), markers: view(), .
   } else {
     Figures(figures.plan, minute: replay.minute)
   }
-  live layout = figures.plan.layout
+  live road = Road(figures.plan)
 
   <section class="panel" aria-label={title} ...>
     <header>
@@ -27,8 +27,8 @@ pub view Panel(title: Str, figures: Figures, buttons: view(), markers: view(), .
     </header>
     <Totals score={figures.score()}/>
     <div class="drawing">
-      <Plaza layout={@layout} flow={@shown.flow}>
-        <Footpaths road={Road { lane_count: @layout.size }} all_walks={figures.walks}/>
+      <Plaza road={@road} layout={figures.plan.layout} flow={@shown.flow}>
+        <Footpaths road={@road} all_walks={figures.walks}/>
         <notes.Leaders figures={@shown}/>
       </Plaza>
       <notes.QueueNote figures={@shown}/>
@@ -38,6 +38,7 @@ pub view Panel(title: Str, figures: Figures, buttons: view(), markers: view(), .
     <notes.WalkNote figures={figures}/>
     <Tally arrived={@shown.arrived} flow={@shown.flow}/>
     <Conditions mix={figures.plan.traffic.mix} shift={figures.plan.shift}/>
+    <WaysIn access={figures.plan.access}/>
   </section>
 }
 
@@ -74,4 +75,8 @@ view Conditions(mix: Mix, shift: Shift) {
     "{mix.cash}% cash, {mix.card}% card, {mix.tag}% tag. "
     "{counted(shift.breaks, "break")} and {counted(shift.cash_drops, "cash drop")} a shift."
   </p>
+}
+
+view WaysIn(access: Access) {
+  <p class="ways-in">"Building on the {access.building.name}."</p>
 }

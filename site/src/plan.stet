@@ -22,7 +22,7 @@ pub table takes(marker: Marker, payment: Payment) -> Bool {
   _     | _              => false
 }
 
-// The lanes are in order from the staff building, which stands beside the first.
+// The lanes are in order from left to right.
 pub type Layout = List<Marker> where min_lanes <= it.size <= max_lanes
 
 pub type TripCount = Int where 0 <= it <= max_trips
@@ -31,17 +31,29 @@ pub type TripCount = Int where 0 <= it <= max_trips
 pub data Shift { breaks: TripCount, cash_drops: TripCount }
 pub Shift is Json
 
-pub data Plan { layout: Layout, traffic: Traffic, shift: Shift }
+pub table Side | label: Str {
+  left         | "Left"
+  right        | "Right"
+}
+
+pub Side is Json
+
+// How collectors get onto the plaza.
+pub data Access { building: Side = :left }
+pub Access is Json
+
+// The defaults are for plans that were saved before those fields were added.
+pub data Plan { layout: Layout, traffic: Traffic, shift: Shift, access: Access = Access {} }
 pub Plan is Json
 
 // Whether the plans differ in nothing but their lanes, which makes them fair to compare.
 pub fn Plan.has_conditions_of(self, other: Plan) -> Bool {
   claim result == (Plan { ..self, layout: other.layout } == other)
 
-  @traffic == other.traffic and @shift == other.shift
+  @traffic == other.traffic and @shift == other.shift and @access == other.access
 }
 
-// These lanes, under the other plan's traffic and trips.
+// These lanes, under the other plan's traffic, trips and building.
 pub fn Plan.with_conditions_of(self, other: Plan) -> Plan {
   claim result.layout == @layout and result.has_conditions_of(other)
 
@@ -66,6 +78,7 @@ pub type Edit =
   | share(payment: Payment, percent: Percent)
   | breaks(TripCount)
   | cash_drops(TripCount)
+  | building(Side)
 
 spec fn Edit.touches(self, lane: Int) -> Bool {
   match self {
@@ -108,6 +121,7 @@ pub fn Plan.edited(take self, change: Edit) -> Plan {
     :share(payment, percent) => @traffic.mix = @traffic.mix.with_share(payment, percent)
     :breaks(count) => @shift.breaks = count
     :cash_drops(count) => @shift.cash_drops = count
+    :building(side) => @access.building = side
   }
 
   self

@@ -17,6 +17,7 @@ text { font-size: 13px; text-anchor: middle; font-variant-numeric: tabular-nums;
 .overflow { font-size: 11px; font-weight: 700; text-anchor: end; dominant-baseline: central; }
 .lane-number { fill: var(--ink); font-weight: 700; }
 .row-title { fill: var(--gray); text-anchor: end; }
+.row-title.on-right { text-anchor: start; }
 
 @container (width < 26rem) {
   text { font-size: 16px; }

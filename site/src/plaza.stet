@@ -4,22 +4,27 @@ import ./plan { Marker }
 import ./queues { Flow, Queue }
 
 // `children` is drawn on top, in the same units.
-pub view Plaza(layout: [Marker], flow: Flow, children: view()) {
-  live road = Road { lane_count: layout.size }
-
+pub view Plaza(road: Road, layout: [Marker], flow: Flow, children: view()) {
   <svg viewBox="0 0 {geometry.width} {geometry.height}" role="img" aria-label={describe(flow)}>
     for lane, marker in layout key lane {
-      <path class="pavement" class.closed={marker == :closed} d={@road.outline(lane)}/>
+      <path class="pavement" class.closed={marker == :closed} d={road.outline(lane)}/>
     }
-    for lane, marker in layout key lane { <Gate road={@road} lane={lane} marker={marker}/> }
+    for lane, marker in layout key lane { <Gate road={road} lane={lane} marker={marker}/> }
     for lane, queue in flow.queues key lane {
       <g class="queue" class.worst={flow.worst_lane() == lane} data-lane={lane + 1}>
-        <Cars road={@road} lane={lane} count={queue.queued}/>
-        <Counts x={@road.middle_x(lane)} lane={lane} queue={queue}/>
+        <Cars road={road} lane={lane} count={queue.queued}/>
+        <Counts x={road.middle_x(lane)} lane={lane} queue={queue}/>
       </g>
     }
     for row, title in ["Lane", "Served", "Queued"] key row {
-      <text class="row-title" x={@road.edge_x(0) - 6.0} y={row_y(row)}>{title}</text>
+      <text
+        class="row-title"
+        class.on-right={road.building == :right}
+        x={road.beside_x(6.0)}
+        y={row_y(row)}
+      >
+        {title}
+      </text>
     }
     children()
   </svg>

@@ -2,7 +2,7 @@
 // booths nearest the building, and then tries small changes to the best that it has found.
 import ./figures { Score }
 import ./frontier { Candidate, Frontier }
-import ./plan { LaneCount, Layout, Marker, Plan, Shift }
+import ./plan { Access, LaneCount, Layout, Marker, Plan, Shift }
 import ./queues
 import ./traffic { Traffic, Vehicle, ms_per_hour }
 import ./visits
@@ -16,26 +16,35 @@ pub type Search {
   traffic: Traffic,
   vehicles: List<Vehicle>,
   shift: Shift,
+  access: Access,
   untried: List<Layout>,
   tried: Set<Layout> = Set(),
   varied: Set<Layout> = Set(),
 }
   claim @vehicles == @traffic.arrivals()
-  claim every method { @traffic == old @traffic and @shift == old @shift }
+  claim every method {
+    @traffic == old @traffic and @shift == old @shift and @access == old @access
+  }
   // A suggestion has the figures that trying it will give, and a lane for every driver.
   claim every one in @best.kept {
-    one.score.is_right_for(Plan { layout: one.layout, traffic: @traffic, shift: @shift })
+    one.score.is_right_for(Plan {
+      layout: one.layout,
+      traffic: @traffic,
+      shift: @shift,
+      access: @access,
+    })
   }
   claim every one in @best.kept { @vehicles.all(it => visits.has_a_lane(one.layout, it)) }
 
-pub fn Search.new(lane_count: LaneCount, traffic: Traffic, shift: Shift) -> Search {
-  claim result.traffic == traffic and result.shift == shift
+pub fn Search.new(lane_count: LaneCount, traffic: Traffic, shift: Shift, access: Access) -> Search {
+  claim result.traffic == traffic and result.shift == shift and result.access == access
 
   Search {
     best: Frontier(),
     traffic,
     vehicles: traffic.arrivals(),
     shift,
+    access,
     untried: if lane_count <= small_plaza {
       all_layouts(lane_count)
     } else {
@@ -64,8 +73,9 @@ pub fn Search.advance(edit self, steps: Int) -> Bool {
 fn Search.consider(edit self, layout: Layout) {
   if @tried.has(layout) { return }
   @tried.add(layout)
-  score = Score(queues.run(layout, @vehicles, ms_per_hour), walks.to_booths(layout, @shift))
-  prove score.is_right_for(Plan { layout, traffic: @traffic, shift: @shift })
+  score =
+    Score(queues.run(layout, @vehicles, ms_per_hour), walks.to_booths(layout, @shift, @access))
+  prove score.is_right_for(Plan { layout, traffic: @traffic, shift: @shift, access: @access })
   @best.offer(Candidate { layout, score })
 }
 

@@ -3,7 +3,7 @@ import ./plan { Plan, sample }
 import ./traffic { Mix }
 
 fn best_for(lane_count: LaneCount, traffic: Traffic) -> List<Candidate> {
-  var search = Search(lane_count, traffic, sample.shift)
+  var search = Search(lane_count, traffic, sample.shift, sample.access)
   while search.advance(100) {}
   search.best.kept.sorted_by(it => it.score.crossings)
 }

@@ -16,15 +16,16 @@ var findings: Findings? = none
 live lane_count = state.trial.plan.layout.size
 live traffic = state.trial.plan.traffic
 live shift = state.trial.plan.shift
+live access = state.trial.plan.access
 
 task find_layouts {
-  restart on @lane_count, @traffic, @shift
+  restart on @lane_count, @traffic, @shift, @access
 
   @findings = none
 
   // A slider that's still moving would only start the search again.
   await sleep(300ms)
-  var search = Search(@lane_count, @traffic, @shift)
+  var search = Search(@lane_count, @traffic, @shift, @access)
   while search.advance(10) { await sleep(1ms) }
   @findings = Findings { shortlist: search.best.shortlist(), tried: search.tried_count() }
 }
@@ -60,7 +61,7 @@ view Shortlist(candidates: List<Candidate>) {
   })
 
   live columns = [
-    data_table.column("layout", "Lanes, from the building", width: 264, has_data: false),
+    data_table.column("layout", "Lanes, from left to right", width: 264, has_data: false),
     data_table.column("crossings", "Crossings"),
     data_table.column("wait", "Average wait"),
     data_table.actions_column("Try it", width: 84),

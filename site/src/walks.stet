@@ -1,12 +1,20 @@
-// The collectors' walks between the staff building and their booths. A booth stands on the
-// building's side of its lane, so nobody crosses their own lane.
-import ./plan { Marker, Shift }
+// The collectors' walks between the staff building and their booths. A booth stands on the island
+// to its lane's left, so a walk from the right crosses the collector's own lane.
+import ./plan { Access, Marker, Shift }
+
+// Where a walk begins. `edge` counts the lanes to its left, as a booth's number does.
+pub data Start { edge: Int }
 
 // `crossed` lists the live lanes on the way to `booth`, and `trips` counts round trips in a shift.
-pub data Walk { key booth: Int, crossed: List<Int>, trips: Int }
+pub data Walk { key booth: Int, start: Start, crossed: List<Int>, trips: Int }
 
 // A round trip crosses each lane twice.
 pub fn Walk.crossings(self) -> Int { 2 * @trips * @crossed.size }
+
+// The walk is over the lanes in `left()..right()`, open or closed.
+fn Walk.left(self) -> Int { min(@start.edge, @booth) }
+fn Walk.right(self) -> Int { max(@start.edge, @booth) }
+pub fn Walk.length(self) -> Int { @right() - @left() }
 
 // Everyone takes breaks, and those in cash booths make cash drops too.
 spec fn trips_from(marker: Marker, shift: Shift) -> Int {
@@ -17,36 +25,69 @@ spec fn trips_from(marker: Marker, shift: Shift) -> Int {
   }
 }
 
-// Whether there's one walk to each cash or card booth, over just the open lanes before it.
-pub spec fn are_right(walks: [Walk], layout: [Marker], shift: Shift) -> Bool {
+spec fn door_of(layout: [Marker], access: Access) -> Int {
+  match access.building {
+    :left => 0
+    :right => layout.size
+  }
+}
+
+spec fn open_between(layout: [Marker], one: Int, other: Int) -> [Int] {
+  range_list(min(one, other), max(one, other)).filter(lane => layout[lane] != :closed)
+}
+
+// Whether there's one walk to each cash or card booth, over just the open lanes on its way.
+pub spec fn are_right(walks: [Walk], layout: [Marker], shift: Shift, access: Access) -> Bool {
   booths = range_list(0, layout.size).filter(lane => layout[lane] is :cash | :card)
   walks.map(it => it.booth) == booths and every walk in walks {
     0 <= walk.booth < layout.size
-      and walk.crossed == range_list(0, walk.booth).filter(lane => layout[lane] != :closed)
+      and walk.start.edge == door_of(layout, access)
+      and walk.crossed == open_between(layout, walk.start.edge, walk.booth)
       and walk.trips == trips_from(layout[walk.booth], shift)
   }
 }
 
-// Everyone's crossings in a shift, worked out from the lanes alone.
-pub spec fn total_crossings(layout: [Marker], shift: Shift) -> Int {
+// The total measures each place by the open lanes to its left, so closed lanes have no width.
+spec fn open_before(layout: [Marker], edge: Int) -> Int {
+  layout[..edge.clamp(0, layout.size)].count(it => it != :closed)
+}
+
+spec fn crossings_from(door: Int, layout: [Marker], shift: Shift) -> Int {
   claim result >= 0
 
-  farthest = layout.last() else return 0
-  nearer = layout[..layout.size - 1]
-  total_crossings(nearer, shift)
-    + 2 * trips_from(farthest, shift) * nearer.count(it => it != :closed)
+  last = layout.last() else return 0
+  others = layout[..layout.size - 1]
+  crossings_from(door, others, shift)
+    + 2 * trips_from(last, shift) * (others.count(it => it != :closed) - door).abs()
+}
+
+// Everyone's crossings in a shift, worked out from the plan alone.
+pub spec fn total_crossings(layout: [Marker], shift: Shift, access: Access) -> Int {
+  claim result >= 0
+
+  crossings_from(open_before(layout, door_of(layout, access)), layout, shift)
 }
 
 // The total is what it would be if the closed lanes weren't there at all.
-pub proof fn closed_lanes_add_no_crossings(layout: [Marker], shift: Shift) {
-  claim total_crossings(layout, shift) == total_crossings(layout.filter(it => it != :closed), shift)
+pub proof fn closed_lanes_add_no_crossings(door: Int, layout: [Marker], shift: Shift) {
+  claim crossings_from(door, layout, shift)
+    == crossings_from(door, layout.filter(it => it != :closed), shift)
 
   if layout.size > 0 {
-    closed_lanes_add_no_crossings(layout[..layout.size - 1], shift)
+    closed_lanes_add_no_crossings(door, layout[..layout.size - 1], shift)
   }
 }
 
-pub fn to_booths(layout: [Marker], shift: Shift) -> List<Walk> {
+fn live_lanes(layout: [Marker], start: Start, booth: Int) -> List<Int> {
+  var lanes = List<Int>()
+  for lane in min(start.edge, booth)..max(start.edge, booth) {
+    if layout[lane] != :closed { lanes.push(lane) }
+  }
+
+  lanes
+}
+
+pub fn to_booths(layout: [Marker], shift: Shift, access: Access) -> List<Walk> {
   // Each staffed booth has one walk, and there are no others.
   claim result.size == layout.count(it => it.is_staffed)
   claim every walk in result {
@@ -57,43 +98,36 @@ pub fn to_booths(layout: [Marker], shift: Shift) -> List<Walk> {
 
   // A closed lane is never a live crossing, and no open lane on the way is overlooked.
   claim every walk in result {
-    every lane in walk.crossed { 0 <= lane < walk.booth and layout[lane] != :closed }
+    every lane in walk.crossed {
+      walk.left() <= lane < walk.right() and layout[lane] != :closed
+    }
   }
 
   claim every walk in result {
-    walk.crossed.size == layout[..walk.booth].count(it => it != :closed)
+    walk.crossed.size == layout[walk.left()..walk.right()].count(it => it != :closed)
   }
 
   claim every walk in result {
     every i in 1..walk.crossed.size { walk.crossed[i - 1] < walk.crossed[i] }
   }
 
-  claim are_right(result, layout, shift)
-  claim result.sum(it => 2 * it.trips * it.crossed.size) == total_crossings(layout, shift)
+  claim are_right(result, layout, shift, access)
+  claim result.sum(it => 2 * it.trips * it.crossed.size) == total_crossings(layout, shift, access)
 
   var walks = List<Walk>()
-  var live_lanes = List<Int>()
-  for lane, marker in layout {
-    invariant live_lanes == range_list(0, lane).filter(it => layout[it] != :closed)
-    invariant live_lanes.size == layout[..lane].count(it => it != :closed)
-    invariant walks.map(it => it.booth)
-      == range_list(0, lane).filter(it => layout[it] is :cash | :card)
-    invariant walks.sum(it => 2 * it.trips * it.crossed.size)
-      == total_crossings(layout[..lane], shift)
-
+  for booth, marker in layout {
     if marker.is_staffed {
+      start = Start { edge: if access.building == :left { 0 } else { layout.size } }
       trips = shift.breaks + (if marker == :cash { shift.cash_drops } else { 0 })
-      walks.push(Walk { booth: lane, crossed: live_lanes, trips })
+      walks.push(Walk { booth, start, crossed: live_lanes(layout, start, booth), trips })
     }
-
-    if marker != :closed { live_lanes.push(lane) }
   }
 
   walks
 }
 
 // The walk with the most crossings in a shift, or none if nobody crosses a live lane. A tie goes to
-// the longer walk.
+// the longer walk, and then to the higher lane.
 pub fn riskiest(walks: [Walk]) -> Walk? {
   claim match result {
     some(worst) => walks.has(worst) and walks.all(it => it.crossings() <= worst.crossings())
@@ -106,6 +140,6 @@ pub fn riskiest(walks: [Walk]) -> Walk? {
 
   claim if result is some(worst) { worst.trips > 0 and not worst.crossed.is_empty() }
 
-  worst = try walks.max_by(it => (it.crossings(), it.booth))
+  worst = try walks.max_by(it => (it.crossings(), it.length(), it.booth))
   if worst.crossings() > 0 { worst } else { none }
 }
