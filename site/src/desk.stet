@@ -35,7 +35,7 @@ pub fn Desk.start_from_pinned(edit self) {
   @trial = @pinned
 }
 
-// Gives the pinned lanes the trial's traffic, shift and building.
+// Gives the pinned lanes the trial's traffic, shift, building and stairs.
 pub fn Desk.match_conditions(edit self) {
   claim @pinned.has_conditions_of(@trial)
   claim @pinned.layout == old @pinned.layout and @trial == old @trial

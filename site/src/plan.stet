@@ -1,5 +1,6 @@
 // A plan is everything that the figures depend on.
 import json { Json }
+import ./lane_sets { LaneSet }
 import ./traffic { Mix, Payment, Percent, Traffic, VehicleCount }
 
 pub const min_lanes = 4
@@ -38,26 +39,42 @@ pub table Side | label: Str {
 
 pub Side is Json
 
-// How collectors get onto the plaza.
-pub data Access { building: Side = :left }
+// How collectors get onto the plaza. `stairs` has the lanes whose islands have stairs to the
+// tunnel.
+pub data Access { building: Side = :left, stairs: LaneSet = [] }
 pub Access is Json
+
+// Leaves out the stairs that a plaza of this size has no island for.
+pub fn Access.within(self, lane_count: Int) -> Access {
+  Access { ..self, stairs: lane_sets.below(@stairs, lane_count) }
+}
 
 // The defaults are for plans that were saved before those fields were added.
 pub data Plan { layout: Layout, traffic: Traffic, shift: Shift, access: Access = Access {} }
+  where access.stairs.all(it => 0 <= it < layout.size)
+
 pub Plan is Json
 
-// Whether the plans differ in nothing but their lanes, which makes them fair to compare.
+// Whether the plans differ in nothing but their lanes, which makes them fair to compare. The
+// other's stairs beyond this plan's last lane don't count.
 pub fn Plan.has_conditions_of(self, other: Plan) -> Bool {
-  claim result == (Plan { ..self, layout: other.layout } == other)
+  claim result == (@with_conditions_of(other) == self)
 
-  @traffic == other.traffic and @shift == other.shift and @access == other.access
+  @traffic == other.traffic
+    and @shift == other.shift
+    and @access == other.access.within(@layout.size)
 }
 
-// These lanes, under the other plan's traffic, trips and building.
+// These lanes, under the other plan's traffic, trips, building and stairs.
 pub fn Plan.with_conditions_of(self, other: Plan) -> Plan {
   claim result.layout == @layout and result.has_conditions_of(other)
 
-  Plan { ..other, layout: copy @layout }
+  Plan {
+    ..copy self,
+    traffic: other.traffic,
+    shift: other.shift,
+    access: other.access.within(@layout.size),
+  }
 }
 
 pub const sample = Plan {
@@ -79,6 +96,7 @@ pub type Edit =
   | breaks(TripCount)
   | cash_drops(TripCount)
   | building(Side)
+  | stairs(lane: Int, are_there: Bool)
 
 spec fn Edit.touches(self, lane: Int) -> Bool {
   match self {
@@ -115,16 +133,25 @@ pub fn Plan.edited(take self, change: Edit) -> Plan {
   match change {
     :place(marker, lane) => if @has_lane(lane) { @layout[lane] = marker }
     :swap(from, to) => if @has_lane(from) and @has_lane(to) { @layout.swap(from, to) }
-    :arrange(layout) => @layout = layout
-    :lane_count(count) => @layout = List.filled_by(count, i => @layout.get(i) else Marker.closed)
+    :arrange(layout) => return @with_layout(layout)
+    :lane_count(count) =>
+      return @with_layout(List.filled_by(count, i => @layout.get(i) else Marker.closed))
     :vehicles(count) => @traffic.vehicles = count
     :share(payment, percent) => @traffic.mix = @traffic.mix.with_share(payment, percent)
     :breaks(count) => @shift.breaks = count
     :cash_drops(count) => @shift.cash_drops = count
     :building(side) => @access.building = side
+    :stairs(lane, are_there) => if @has_lane(lane) {
+      @access.stairs = lane_sets.setting(@access.stairs, lane, are_there)
+    }
   }
 
   self
+}
+
+// A lane that's removed loses its stairs.
+fn Plan.with_layout(self, layout: Layout) -> Plan {
+  Plan { ..self, layout, access: @access.within(layout.size) }
 }
 
 fn Plan.has_lane(self, lane: Int) -> Bool { 0 <= lane < @layout.size }

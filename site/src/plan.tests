@@ -14,3 +14,17 @@ test "lanes are added and removed at the far side, and a new one starts closed" 
   expect five_lanes.edited(:lane_count(4)).layout == [:cash, :card, :tag, :closed]
   expect five_lanes.edited(:lane_count(6)).layout == [:cash, :card, :tag, :closed, :tag, :closed]
 }
+
+test "stairs stay put when markers move, and go with their lane" {
+  built = five_lanes.edited(:stairs(4, true)).edited(:stairs(1, true))
+  expect built.edited(:swap(1, 2)).edited(:place(:closed, 4)).access.stairs == [1, 4]
+  expect built.edited(:lane_count(4)).edited(:lane_count(5)).access.stairs == [1]
+  expect built.edited(:stairs(1, false)).edited(:stairs(4, false)) == five_lanes
+  expect built.edited(:stairs(each(-1, 1, 5), true)) == built
+}
+
+test "stairs beyond a plan's last lane aren't among the conditions that it can share" {
+  wider = five_lanes.edited(:lane_count(6)).edited(:stairs(5, true))
+  expect five_lanes.has_conditions_of(wider) and not wider.has_conditions_of(five_lanes)
+  expect five_lanes.with_conditions_of(wider.edited(:stairs(4, true))).access.stairs == [4]
+}

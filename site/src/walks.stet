@@ -1,9 +1,10 @@
-// The collectors' walks between the staff building and their booths. A booth stands on the island
-// to its lane's left, so a walk from the right crosses the collector's own lane.
+// The collectors' walks between the staff building and their booths, which can be partly by tunnel.
+// A booth stands on the island to its lane's left, so a walk from the right crosses the collector's
+// own lane.
 import ./plan { Access, Marker, Shift }
 
 // Where a walk begins. `edge` counts the lanes to its left, as a booth's number does.
-pub data Start { edge: Int }
+pub data Start { edge: Int, is_stairs: Bool = false }
 
 // `crossed` lists the live lanes on the way to `booth`, and `trips` counts round trips in a shift.
 pub data Walk { key booth: Int, start: Start, crossed: List<Int>, trips: Int }
@@ -32,17 +33,37 @@ spec fn door_of(layout: [Marker], access: Access) -> Int {
   }
 }
 
+// The edges at which a collector can come onto the plaza.
+spec fn ways_in(layout: [Marker], access: Access) -> [Int] {
+  [door_of(layout, access)] + access.stairs
+}
+
 spec fn open_between(layout: [Marker], one: Int, other: Int) -> [Int] {
   range_list(min(one, other), max(one, other)).filter(lane => layout[lane] != :closed)
 }
 
-// Whether there's one walk to each cash or card booth, over just the open lanes on its way.
+// Whether the walk is at least as good as one from that edge, by the rules for a tie.
+spec fn Walk.beats(self, layout: [Marker], edge: Int, is_stairs: Bool) -> Bool {
+  live = open_between(layout, edge, @booth).size
+  if @crossed.size != live { return @crossed.size < live }
+  if @length() != (edge - @booth).abs() { return @length() < (edge - @booth).abs() }
+  not @start.is_stairs or (is_stairs and @start.edge <= edge)
+}
+
+spec fn Walk.is_best(self, layout: [Marker], access: Access) -> Bool {
+  door = door_of(layout, access)
+  (if @start.is_stairs { access.stairs.has(@start.edge) } else { @start.edge == door })
+    and @crossed == open_between(layout, @start.edge, @booth)
+    and @beats(layout, door, false)
+    and every edge in access.stairs { @beats(layout, edge, true) }
+}
+
+// Whether there's one walk to each cash or card booth, over just the open lanes on the best way.
 pub spec fn are_right(walks: [Walk], layout: [Marker], shift: Shift, access: Access) -> Bool {
   booths = range_list(0, layout.size).filter(lane => layout[lane] is :cash | :card)
   walks.map(it => it.booth) == booths and every walk in walks {
     0 <= walk.booth < layout.size
-      and walk.start.edge == door_of(layout, access)
-      and walk.crossed == open_between(layout, walk.start.edge, walk.booth)
+      and walk.is_best(layout, access)
       and walk.trips == trips_from(layout[walk.booth], shift)
   }
 }
@@ -52,29 +73,33 @@ spec fn open_before(layout: [Marker], edge: Int) -> Int {
   layout[..edge.clamp(0, layout.size)].count(it => it != :closed)
 }
 
-spec fn crossings_from(door: Int, layout: [Marker], shift: Shift) -> Int {
+spec fn distance_to_nearest(places: [Int], place: Int) -> Int {
+  places.map(it => (it - place).abs()).min() else 0
+}
+
+spec fn crossings_from(places: [Int], layout: [Marker], shift: Shift) -> Int {
   claim result >= 0
 
   last = layout.last() else return 0
   others = layout[..layout.size - 1]
-  crossings_from(door, others, shift)
-    + 2 * trips_from(last, shift) * (others.count(it => it != :closed) - door).abs()
+  crossings_from(places, others, shift)
+    + 2 * trips_from(last, shift) * distance_to_nearest(places, others.count(it => it != :closed))
 }
 
 // Everyone's crossings in a shift, worked out from the plan alone.
 pub spec fn total_crossings(layout: [Marker], shift: Shift, access: Access) -> Int {
   claim result >= 0
 
-  crossings_from(open_before(layout, door_of(layout, access)), layout, shift)
+  crossings_from(ways_in(layout, access).map(it => open_before(layout, it)), layout, shift)
 }
 
 // The total is what it would be if the closed lanes weren't there at all.
-pub proof fn closed_lanes_add_no_crossings(door: Int, layout: [Marker], shift: Shift) {
-  claim crossings_from(door, layout, shift)
-    == crossings_from(door, layout.filter(it => it != :closed), shift)
+pub proof fn closed_lanes_add_no_crossings(places: [Int], layout: [Marker], shift: Shift) {
+  claim crossings_from(places, layout, shift)
+    == crossings_from(places, layout.filter(it => it != :closed), shift)
 
   if layout.size > 0 {
-    closed_lanes_add_no_crossings(door, layout[..layout.size - 1], shift)
+    closed_lanes_add_no_crossings(places, layout[..layout.size - 1], shift)
   }
 }
 
@@ -85,6 +110,23 @@ fn live_lanes(layout: [Marker], start: Start, booth: Int) -> List<Int> {
   }
 
   lanes
+}
+
+fn best_start(layout: [Marker], access: Access, booth: Int) -> Start {
+  var best = Start { edge: if access.building == :left { 0 } else { layout.size } }
+  for edge in access.stairs {
+    stairs = Start { edge, is_stairs: true }
+
+    // Stairs are in order, so a tie stays with the building, or else with those further left.
+    if effort(layout, stairs, booth) < effort(layout, best, booth) { best = stairs }
+  }
+
+  best
+}
+
+// The live lanes on the way, and then all the lanes.
+fn effort(layout: [Marker], start: Start, booth: Int) -> (Int, Int) {
+  (live_lanes(layout, start, booth).size, (start.edge - booth).abs())
 }
 
 pub fn to_booths(layout: [Marker], shift: Shift, access: Access) -> List<Walk> {
@@ -117,7 +159,7 @@ pub fn to_booths(layout: [Marker], shift: Shift, access: Access) -> List<Walk> {
   var walks = List<Walk>()
   for booth, marker in layout {
     if marker.is_staffed {
-      start = Start { edge: if access.building == :left { 0 } else { layout.size } }
+      start = best_start(layout, access, booth)
       trips = shift.breaks + (if marker == :cash { shift.cash_drops } else { 0 })
       walks.push(Walk { booth, start, crossed: live_lanes(layout, start, booth), trips })
     }
