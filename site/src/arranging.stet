@@ -1,4 +1,4 @@
-// The controls that put markers on the trial plan's lanes.
+// The controls that put markers and stairs on the trial plan's lanes.
 import widgets/menus
 import ./geometry { Road }
 import ./hand { Held }
@@ -46,6 +46,8 @@ pub view MovableMarkers() {
 }
 
 view LaneMenu(lane: Int, marker: Marker) {
+  live has_stairs = state.trial.plan.access.stairs.has(lane)
+
   <menus.Menu
     id="lane-{lane + 1}"
     class="plain movable"
@@ -59,6 +61,13 @@ view LaneMenu(lane: Int, marker: Marker) {
         {choice.label}
       </menus.RadioItem>
     }
+    <hr/>
+    <menus.CheckboxItem
+      checked={@has_stairs}
+      on.click={state.apply(:stairs(lane, not @has_stairs))}
+    >
+      "Stairs to the tunnel"
+    </menus.CheckboxItem>
   </menus.Menu>
 }
 

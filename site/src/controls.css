@@ -7,6 +7,7 @@ aside {
 }
 
 h2 { margin: 0; font-size: 0.875rem; line-height: 2.25rem; }
+p { margin: 0; color: var(--gray); font-size: 0.75rem; line-height: 1.25; }
 
 .dial {
   display: grid;

@@ -1,5 +1,5 @@
 import test_tabs { BrowserTab, css, open_tab }
-import ./helpers { enter_in, text_of }
+import ./helpers { enter_in, set_lanes, text_of, toggle_stairs }
 
 with test_tabs
 
@@ -13,6 +13,17 @@ fn building_side(tab: BrowserTab, panel: Str) -> Str {
   lanes = tab.bounding_box(css("#{panel} .marker-row"))
   if building.x + building.width < lanes.x { return "left" }
   if building.x > lanes.x + lanes.width { "right" } else { "on the road" }
+}
+
+fn expect_span(tab: BrowserTab, selector: Str, from_x: F64, to_x: F64) {
+  box = tab.bounding_box(css(selector))
+  expect (box.x - min(from_x, to_x)).abs() < 3.0
+  expect (box.x + box.width - max(from_x, to_x)).abs() < 3.0
+}
+
+fn expect_path(tab: BrowserTab, from_x: F64, booth: Int) {
+  booth_x = tab.bounding_boxes(css("#trial .lane"))[booth - 1].x
+  expect_span(tab, "#trial [data-booth='{booth}'] path", from_x, booth_x)
 }
 
 test "with the building on the right, the headline judges both sets of lanes from there" {
@@ -56,9 +67,78 @@ test "on either side, the building fits in the drawing, and each path runs from 
   }
 }
 
-fn expect_path(tab: BrowserTab, from_x: F64, booth: Int) {
-  booth_x = tab.bounding_boxes(css("#trial .lane"))[booth - 1].x
-  path = tab.bounding_box(css("#trial [data-booth='{booth}'] path"))
-  expect (path.x - min(from_x, booth_x)).abs() < 3.0
-  expect (path.x + path.width - max(from_x, booth_x)).abs() < 3.0
+test "stairs at lane 6 serve the two farthest booths, before and after a reload" {
+  tab = open_tab("/")
+  toggle_stairs(tab, [6])
+  if each(false, true) { tab.reload() }
+  expect marks(tab) == [0, 1, 2, 1, 0]
+  expect tab.texts(css(".totals dd")) == ["32 sec", "178", "56 sec", "32"]
+  expect text_of(tab, "#trial .walk-note")
+    == "Riskiest walk Lane 3’s collector crosses 2 live lanes each way on 3 trips: 12 crossings a shift."
+  expect text_of(tab, "h1")
+    == "The trial plan spares collectors 26 live-lane crossings a shift, "
+      + "but costs the average driver 24 sec more"
+  expect tab.has_text(css(".caution"), "an average wait of 32 sec, with 58 crossings.")
+  expect tab.texts(css(".ways-in"))
+    == ["Building on the left, with no stairs.", "Building on the left, with stairs at lane 6."]
+  expect tab.count(css(".stairs, .tunnel")) == 2
+
+  toggle_stairs(tab, [6])
+  expect tab.count(css(".stairs, .tunnel")) == 0 and tab.is_disabled("Reset to sample")
+}
+
+test "of equal crossings, the note picks the longer walk and then the higher lane, and names its stairs" {
+  tab = open_tab("/")
+  toggle_stairs(tab, [7, 3])
+  expect text_of(tab, "#trial .ways-in") == "Building on the left, with stairs at lanes 3 and 7."
+  expect tab.texts(css("#trial .totals dd")) == ["56 sec", "26"]
+  expect text_of(tab, "#trial .walk-note")
+    == "Riskiest walk Lane 5’s collector crosses 1 live lane each way "
+      + "from the stairs at lane 3, on 5 trips: 10 crossings a shift."
+  expect text_of(tab, "h1")
+    == "The trial plan costs the average driver 24 sec more, "
+      + "and takes just as many live-lane crossings"
+
+  tab.click("Give it the trial’s")
+  expect text_of(tab, "#pinned .walk-note")
+    == "Riskiest walk Lane 6’s collector crosses 1 live lane each way "
+      + "from the stairs at lane 7, on 5 trips: 10 crossings a shift."
+}
+
+test "each footpath starts where its walk does, and the tunnel reaches the farthest stairs" {
+  tab = open_tab("/")
+  toggle_stairs(tab, [3, 7])
+  islands = tab.bounding_boxes(css("#trial .lane")).map(it => it.x)
+  stairs = tab.bounding_boxes(css("#trial .stairs")).map(it => it.x + it.width / 2.0)
+  expect stairs.size == 2
+    and (stairs[0] - islands[2]).abs() < 1.0
+    and (stairs[1] - islands[6]).abs() < 1.0
+
+  building = tab.bounding_box(css("#trial .building"))
+  door_x = building.x + building.width
+  for (booth, from_x) in [
+    (1, door_x),
+    (2, door_x),
+    (3, stairs[0]),
+    (5, stairs[0]),
+    (6, stairs[1]),
+  ] {
+    expect_path(tab, from_x, booth)
+  }
+
+  expect_span(tab, "#trial .tunnel rect", door_x, stairs[1])
+  tab.click("Building on the right")
+  third_x = tab.bounding_boxes(css("#trial .lane"))[2].x
+  expect_span(tab, "#trial .tunnel rect", tab.bounding_box(css("#trial .building")).x, third_x)
+}
+
+test "a collector walks over closed lanes from the building, though stairs are nearer" {
+  set_time_limit(120s)
+  tab = open_tab("/")
+  set_lanes(tab, "Closed Closed Closed Cash Tag Card Tag Tag")
+  toggle_stairs(tab, [5, 7])
+  expect text_of(tab, "#trial .totals div:last-child dd") == "6"
+  building = tab.bounding_box(css("#trial .building"))
+  expect_path(tab, building.x + building.width, 4)
+  expect_path(tab, tab.bounding_boxes(css("#trial .lane"))[4].x, 6)
 }

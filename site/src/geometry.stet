@@ -1,12 +1,13 @@
 // Where things are in the overhead drawing, in the units of its viewBox. Traffic runs down the
 // page.
-import ./plan { Plan, Side }
+import ./plan { Access, Plan, Side }
 import ./walks { Walk }
 
 pub const width = 560.0
 pub const height = 516.0
 
 pub const booth_y = 312.0
+pub const tunnel_y = 402.0
 pub const markers_y = 412.0
 pub const road_end_y = 466.0
 
@@ -96,9 +97,12 @@ pub fn Road.queue(self, lane: Int, length: Int) -> List<Pose> {
   poses
 }
 
-// Each footpath has a row of its own. Nearer booths get the upper rows, so no two paths meet.
-pub fn footpath_y(walk: Walk, all_walks: [Walk]) -> F64 {
-  row = all_walks.count(it => it.length() < walk.length())
-  (top, bottom) = (booth_y + 22.0, markers_y - 4.0)
-  top + (bottom - top) * (F64(row) + 0.5) / F64(all_walks.size)
+// Footpaths that set off together have a row each. Nearer booths get the upper rows, so no two
+// paths cross.
+pub fn footpath_y(walk: Walk, all_walks: [Walk], access: Access) -> F64 {
+  together = all_walks.filter(it => it.start == walk.start and it.goes_left() == walk.goes_left())
+  row = together.count(it => it.length() < walk.length())
+  top = booth_y + 22.0
+  bottom = if access.stairs.is_empty() { markers_y - 4.0 } else { tunnel_y - 10.0 }
+  top + (bottom - top) * (F64(row) + 0.5) / F64(together.size)
 }

@@ -24,6 +24,16 @@ pub fn set_lane(tab: BrowserTab, number: Int, marker: Str) {
   tab.click(role(:menuitemradio, marker))
 }
 
+fn toggle(tab: BrowserTab, number: Int, item: Str) {
+  tab.click(css("#lane-{number}"))
+  tab.click(role(:menuitemcheckbox, item))
+  tab.press("escape")
+}
+
+pub fn toggle_stairs(tab: BrowserTab, numbers: [Int]) {
+  for number in numbers { toggle(tab, number, "Stairs to the tunnel") }
+}
+
 // Takes markers as in "Cash Closed Tag".
 pub fn set_lanes(tab: BrowserTab, markers: Str) {
   for lane, marker in markers.words().list() { set_lane(tab, lane + 1, marker) }

@@ -8,8 +8,9 @@ pub view Method() {
       <strong>"The drawings. "</strong>
       "Traffic runs down the page. Each small car is one vehicle that’s still queued, and a number "
       "at the top of a lane counts those farther back. Each dotted line is one collector’s walk, "
-      "with a circle on every live lane that it crosses. Color marks the lane with the longest "
-      "wait, and the walk with the most crossings."
+      "with a circle on every live lane that it crosses. A solid gray band is the tunnel, which runs "
+      "under the lanes from the building to the stairs. Color marks the lane with the longest wait, "
+      "and the walk with the most crossings."
     </p>
     <p>
       <strong>"The queues. "</strong>
@@ -21,9 +22,10 @@ pub view Method() {
     <p>
       <strong>"The walks. "</strong>
       "Every collector walks to the building and back for each break, and those in cash booths for "
-      "each cash drop too. The walks that begin and end a shift aren’t counted. Any open lane is "
-      "live, however quiet, and a walk from the right crosses the collector’s own. The sample plaza "
-      "and its rates are invented, so use the figures to compare plans and not to forecast."
+      "each cash drop too. She takes the way with the fewest live lanes, which may be by the tunnel. "
+      "The walks that begin and end a shift aren’t counted. Any open lane is live, however quiet, "
+      "and a walk from the right crosses her own. The sample plaza and the rates are invented, so "
+      "use the figures to compare plans and not to forecast."
     </p>
   </footer>
 }

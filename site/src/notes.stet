@@ -3,7 +3,7 @@
 import ./figures { Figures }
 import ./geometry { Road, booth_y, footpath_y, percent_across }
 import ./walks
-import ./wording { counted, duration, either }
+import ./wording { counted, duration, listed }
 
 // The notes beside the road stand on a line at this height, and are this wide.
 const shelf_y = 112.0
@@ -34,7 +34,7 @@ pub view Leaders(figures: Figures) {
   }
   for walk in figures.walks {
     if walks.riskiest(figures.walks) != walk { continue }
-    y = footpath_y(walk, figures.walks)
+    y = footpath_y(walk, figures.walks, figures.plan.access)
     <path class="leader to-walk" d="M {@road.edge_x(walk.booth)} {y} V {geometry.height + 6.0}"/>
   }
 }
@@ -55,7 +55,7 @@ pub view QueueNote(figures: Figures) {
 pub view StrandedNote(figures: Figures) {
   if figures.flow.stranded == 0 { return }
 
-  payments = either(figures.refused_payments().map(it => "{it.name}"))
+  payments = listed(figures.refused_payments().map(it => "{it.name}"), "or")
 
   <SideNote class="stranded-note" is_on_left={not is_worst_on_left(figures)}>
     <strong>"Nowhere to pay "</strong>
@@ -82,7 +82,9 @@ pub view WalkNote(figures: Figures) {
       <p class="note walk-note pointing" style.margin-left="{(leader - 38.0).clamp(0.0, 24.0)}%">
         <strong>"Riskiest walk "</strong>
         "Lane {walk.booth + 1}’s collector crosses {counted(walk.crossed.size, "live lane")} "
-        "each way on {counted(walk.trips, "trip")}: {walk.crossings()} crossings a shift."
+        "each way"
+        if walk.start.is_stairs { " from the stairs at lane {walk.start.edge + 1}," }
+        " on {counted(walk.trips, "trip")}: {walk.crossings()} crossings a shift."
       </p>
     }
     none => {

@@ -8,7 +8,7 @@ import ./plaza { Plaza }
 import ./queues { Flow }
 import ./replay
 import ./traffic { Mix }
-import ./wording { counted, duration }
+import ./wording { counted, duration, listed }
 
 // `markers` is laid over the drawing.
 pub view Panel(title: Str, figures: Figures, buttons: view(), markers: view(), ...section) {
@@ -28,7 +28,7 @@ pub view Panel(title: Str, figures: Figures, buttons: view(), markers: view(), .
     <Totals score={figures.score()}/>
     <div class="drawing">
       <Plaza road={@road} layout={figures.plan.layout} flow={@shown.flow}>
-        <Footpaths road={@road} all_walks={figures.walks}/>
+        <Footpaths road={@road} access={figures.plan.access} all_walks={figures.walks}/>
         <notes.Leaders figures={@shown}/>
       </Plaza>
       <notes.QueueNote figures={@shown}/>
@@ -78,5 +78,12 @@ view Conditions(mix: Mix, shift: Shift) {
 }
 
 view WaysIn(access: Access) {
-  <p class="ways-in">"Building on the {access.building.name}."</p>
+  lanes = listed(access.stairs.map(it => "{it + 1}"), "and")
+  stairs = match access.stairs.size {
+    0 => "no stairs"
+    1 => "stairs at lane {lanes}"
+    else => "stairs at lanes {lanes}"
+  }
+
+  <p class="ways-in">"Building on the {access.building.name}, with {stairs}."</p>
 }

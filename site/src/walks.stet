@@ -16,6 +16,7 @@ pub fn Walk.crossings(self) -> Int { 2 * @trips * @crossed.size }
 fn Walk.left(self) -> Int { min(@start.edge, @booth) }
 fn Walk.right(self) -> Int { max(@start.edge, @booth) }
 pub fn Walk.length(self) -> Int { @right() - @left() }
+pub fn Walk.goes_left(self) -> Bool { @booth < @start.edge }
 
 // Everyone takes breaks, and those in cash booths make cash drops too.
 spec fn trips_from(marker: Marker, shift: Shift) -> Int {

@@ -18,13 +18,15 @@ pub fn counted(count: Int, noun: Str) -> Text {
 }
 
 // As in "cash, card or tag".
-pub fn either(words: [Text]) -> Text {
+pub fn listed(words: [Text], conjunction: Str) -> Text {
   if words.size < 2 { return words.join("") }
   last = words.size - 1
-  "{words[..last].join(", ")} or {words[last]}"
+  "{words[..last].join(", ")} {conjunction} {words[last]}"
 }
 
 expect [0, 59, 60, 125].map(duration) == ["0 sec", "59 sec", "1 min", "2 min 5 sec"]
 expect [3599, 3600, 5430, 7190].map(duration) == ["59 min 59 sec", "1 hr", "1 hr 31 min", "2 hr"]
 expect counted(1, "lane") == "1 lane" and counted(1200, "vehicle") == "1,200 vehicles"
-expect either(["cash"]) == "cash" and either(["cash", "card", "tag"]) == "cash, card or tag"
+
+expect listed(["cash"], "or") == "cash"
+  and listed(["cash", "card", "tag"], "or") == "cash, card or tag"
