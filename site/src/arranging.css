@@ -22,7 +22,8 @@
   cursor: copy;
 }
 
-.target:hover { background: color-mix(in srgb, var(--spot) 15%, transparent); }
+.target.refusing { border-color: var(--faint); cursor: not-allowed; }
+.target:not(.refusing):hover { background: color-mix(in srgb, var(--spot) 15%, transparent); }
 
 .aim { position: absolute; inset: 0; width: 100%; pointer-events: none; }
 .aim path { fill: var(--spot); fill-opacity: 0.1; stroke: var(--spot); }

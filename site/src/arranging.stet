@@ -1,4 +1,4 @@
-// The controls that put markers and stairs on the trial plan's lanes.
+// The controls that put markers, stairs and holds on the trial plan's lanes.
 import widgets/menus
 import ./geometry { Road }
 import ./hand { Held }
@@ -28,7 +28,7 @@ pub view MovableMarkers() {
   live layout = state.trial.plan.layout
   live road = Road(state.trial.plan)
 
-  if hand.aimed_lane is some(lane) {
+  if hand.aimed_lane is some(lane) and not state.trial.plan.holds.has(lane) {
     <svg class="aim" viewBox="0 0 {geometry.width} {geometry.height}" aria-hidden="true">
       <path d={@road.outline(lane)}/>
     </svg>
@@ -47,21 +47,25 @@ pub view MovableMarkers() {
 
 view LaneMenu(lane: Int, marker: Marker) {
   live has_stairs = state.trial.plan.access.stairs.has(lane)
+  live is_held = state.trial.plan.holds.has(lane)
 
   <menus.Menu
     id="lane-{lane + 1}"
     class="plain movable"
-    aria-label="Lane {lane + 1}: {marker.label}"
+    aria-label="Lane {lane + 1}: {marker.label}{if @is_held { ", held" } else { "" }}"
     tabindex={if hand.held is none { 0 } else { -1 }}
     on.pointerdown={hand.press(Held { marker, from_lane: lane }, event)}
   >
-    view label() { <Token marker={marker}/> }
+    view label() { <Token marker={marker} is_held={@is_held}/> }
     for choice in Marker.all {
       <menus.RadioItem checked={choice == marker} on.click={state.apply(:place(choice, lane))}>
         {choice.label}
       </menus.RadioItem>
     }
     <hr/>
+    <menus.CheckboxItem checked={@is_held} on.click={state.apply(:hold(lane, not @is_held))}>
+      "Hold this lane"
+    </menus.CheckboxItem>
     <menus.CheckboxItem
       checked={@has_stairs}
       on.click={state.apply(:stairs(lane, not @has_stairs))}
@@ -75,6 +79,7 @@ view LaneMenu(lane: Int, marker: Marker) {
 view Target(lane: Int, marker: Marker) {
   <button
     class="plain target"
+    class.refusing={state.trial.plan.holds.has(lane)}
     aria-label="Put {marker.label} on lane {lane + 1}"
     autofocus={lane == 0}
     on.click={

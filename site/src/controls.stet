@@ -17,7 +17,7 @@ pub view Controls() {
     <section>
       <h2>"Your plaza and crew"</h2>
       <BuildingSide/>
-      <p>"Click a lane’s marker to add stairs."</p>
+      <p>"Click a lane’s marker to add stairs there, or to hold it."</p>
     </section>
     <section>
       <h2>"Traffic in the busiest hour"</h2>

@@ -43,6 +43,10 @@ pub fn let_go() {
 fn lift(marker: Held) {
   // Otherwise a drag that ended where it began would also be a click there.
   @drag.capture_in(document.body)
+  if marker.from_lane is some(lane) and state.plans.trial.holds.has(lane) {
+    return state.explain_hold(lane)
+  }
+
   @held = marker
   aim()
 }

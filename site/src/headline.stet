@@ -50,7 +50,10 @@ pub fn write(pinned: Figures, trial: Figures) -> Text {
   claim result.starts_with("Drivers wait ")
     == (pinned.plan.layout == trial.plan.layout and trial.flow.stranded == 0)
 
-  if pinned.plan == trial.plan and trial.flow.stranded == 0 { return describe(trial.score()) }
+  if pinned.plan.layout == trial.plan.layout and trial.flow.stranded == 0 {
+    return describe(trial.score())
+  }
+
   "The trial plan {compare(pinned.score(), trial.score())}"
 }
 

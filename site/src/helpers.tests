@@ -34,6 +34,10 @@ pub fn toggle_stairs(tab: BrowserTab, numbers: [Int]) {
   for number in numbers { toggle(tab, number, "Stairs to the tunnel") }
 }
 
+pub fn toggle_holds(tab: BrowserTab, numbers: [Int]) {
+  for number in numbers { toggle(tab, number, "Hold this lane") }
+}
+
 // Takes markers as in "Cash Closed Tag".
 pub fn set_lanes(tab: BrowserTab, markers: Str) {
   for lane, marker in markers.words().list() { set_lane(tab, lane + 1, marker) }

@@ -5,6 +5,7 @@
 
 .token {
   container-type: inline-size;
+  position: relative;
   display: flex;
   flex-direction: column;
   align-items: center;
@@ -27,6 +28,20 @@
 .token-cash { background: var(--ink); color: var(--paper); }
 .token-card { background: var(--gray); border-color: var(--gray); color: var(--paper); }
 .token-closed { border: 1.5px dashed var(--faint); color: var(--gray); }
+
+.lock {
+  position: absolute;
+  top: -7px;
+  right: -3px;
+  display: flex;
+  padding: 2px;
+  border: 1px solid var(--ink);
+  border-radius: 50%;
+  background: var(--paper);
+  color: var(--ink);
+}
+
+.token .lock :global(svg) { width: clamp(8px, 30cqw, 12px); stroke-width: 3; }
 
 /* Where a word would be too small to read, the icon takes its room. */
 @container (width < 27px) {

@@ -3,7 +3,7 @@ import icons { Icon }
 import ./geometry { Road, percent_across }
 import ./plan { Marker, Plan }
 
-pub view Token(marker: Marker) {
+pub view Token(marker: Marker, is_held: Bool = false) {
   <span class="token token-{marker.name}">
     match marker {
       :cash => <Icon name={icons.banknote}/>
@@ -12,6 +12,9 @@ pub view Token(marker: Marker) {
       :closed => <Icon name={icons.x}/>
     }
     <span class="word">{marker.label}</span>
+    if is_held {
+      <span class="lock" role="img" aria-label="Held"><Icon name={icons.lock}/></span>
+    }
   </span>
 }
 
@@ -29,7 +32,9 @@ pub view MarkerRow(road: Road, children: view()) {
 
 pub view FixedMarkers(shown: Plan) {
   <MarkerRow road={Road(shown)}>
-    for lane, marker in shown.layout key lane { <div><Token marker={marker}/></div> }
+    for lane, marker in shown.layout key lane {
+      <div><Token marker={marker} is_held={shown.holds.has(lane)}/></div>
+    }
   </MarkerRow>
 }
 

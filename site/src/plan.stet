@@ -50,8 +50,14 @@ pub fn Access.within(self, lane_count: Int) -> Access {
 }
 
 // The defaults are for plans that were saved before those fields were added.
-pub data Plan { layout: Layout, traffic: Traffic, shift: Shift, access: Access = Access {} }
-  where access.stairs.all(it => 0 <= it < layout.size)
+pub data Plan {
+  layout: Layout,
+  traffic: Traffic,
+  shift: Shift,
+  access: Access = Access {},
+  // These lanes keep their markers until they're released.
+  holds: LaneSet = [],
+} where access.stairs.all(it => 0 <= it < layout.size) and holds.all(it => 0 <= it < layout.size)
 
 pub Plan is Json
 
@@ -97,6 +103,7 @@ pub type Edit =
   | cash_drops(TripCount)
   | building(Side)
   | stairs(lane: Int, are_there: Bool)
+  | hold(lane: Int, is_held: Bool)
 
 spec fn Edit.touches(self, lane: Int) -> Bool {
   match self {
@@ -107,20 +114,50 @@ spec fn Edit.touches(self, lane: Int) -> Bool {
   }
 }
 
+// The held lane that stands in the way of an edit.
+pub fn Plan.hold_against(self, change: Edit) -> Int? {
+  @holds.first_where(lane => match change {
+    :place(marker, target) => lane == target and marker != @layout[lane]
+    :swap(from, to) => from != to and (lane == from or lane == to)
+    :arrange(layout) => layout.get(lane) != @layout[lane]
+    else => false
+  })
+}
+
 // An edit to a lane that's gone does nothing, since a lane can be removed in the middle of a drag.
 pub fn Plan.edited(take self, change: Edit) -> Plan {
   spec earlier = old @layout
+  spec held = old @holds
 
-  // A marker goes where it's put.
-  claim if change is :place(marker, lane) and 0 <= lane < earlier.size {
+  // A marker goes where it's put, unless a hold is in the way.
+  claim if change is :place(marker, lane) and 0 <= lane < earlier.size and not held.has(lane) {
     result.layout[lane] == marker
   }
 
   claim if change is :swap(from, to) and 0 <= from < earlier.size and 0 <= to < earlier.size {
-    result.layout[to] == earlier[from] and result.layout[from] == earlier[to]
+    if held.has(from) or held.has(to) {
+      result == old self
+    } else {
+      result.layout[to] == earlier[from] and result.layout[from] == earlier[to]
+    }
   }
 
-  claim if change is :arrange(layout) { result.layout == layout }
+  claim if change is :arrange(layout) {
+    if held.all(it => layout.get(it) == earlier[it]) {
+      result.layout == layout
+    } else {
+      result == old self
+    }
+  }
+
+  // A held lane keeps its marker for as long as it's there.
+  claim every lane in held {
+    if lane < result.layout.size {
+      result.layout[lane] == earlier[lane]
+    } else {
+      change is :lane_count(_)
+    }
+  }
 
   // No other lane's marker changes, and moving markers changes none of the numbers.
   claim every lane in 0..min(earlier.size, result.layout.size) {
@@ -130,6 +167,7 @@ pub fn Plan.edited(take self, change: Edit) -> Plan {
   claim if change is :place(_, _) | :swap(_, _) { result.layout.size == earlier.size }
   claim if change is :place(_, _) | :swap(_, _) | :arrange(_) { result.has_conditions_of(old self) }
 
+  if @hold_against(change) is not none { return self }
   match change {
     :place(marker, lane) => if @has_lane(lane) { @layout[lane] = marker }
     :swap(from, to) => if @has_lane(from) and @has_lane(to) { @layout.swap(from, to) }
@@ -144,14 +182,20 @@ pub fn Plan.edited(take self, change: Edit) -> Plan {
     :stairs(lane, are_there) => if @has_lane(lane) {
       @access.stairs = lane_sets.setting(@access.stairs, lane, are_there)
     }
+    :hold(lane, is_held) => if @has_lane(lane) { @holds = lane_sets.setting(@holds, lane, is_held) }
   }
 
   self
 }
 
-// A lane that's removed loses its stairs.
+// A lane that's removed loses its stairs and its hold.
 fn Plan.with_layout(self, layout: Layout) -> Plan {
-  Plan { ..self, layout, access: @access.within(layout.size) }
+  Plan {
+    ..self,
+    layout,
+    access: @access.within(layout.size),
+    holds: lane_sets.below(@holds, layout.size),
+  }
 }
 
 fn Plan.has_lane(self, lane: Int) -> Bool { 0 <= lane < @layout.size }

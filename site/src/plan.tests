@@ -28,3 +28,17 @@ test "stairs beyond a plan's last lane aren't among the conditions that it can s
   expect five_lanes.has_conditions_of(wider) and not wider.has_conditions_of(five_lanes)
   expect five_lanes.with_conditions_of(wider.edited(:stairs(4, true))).access.stairs == [4]
 }
+
+test "a held lane turns away a marker, a swap and a whole layout, until it's released" {
+  held = five_lanes.edited(:hold(4, true))
+  change: Edit = each(
+    Edit.place(:cash, 4),
+    Edit.swap(0, 4),
+    Edit.swap(4, 0),
+    Edit.arrange([:tag, :tag, :tag, :tag, :cash]),
+    Edit.arrange([:tag, :tag, :tag, :tag]),
+  )
+
+  expect held.hold_against(change) == 4 and held.edited(change) == held
+  expect held.edited(:hold(4, false)).edited(change).layout != held.layout
+}

@@ -1,6 +1,7 @@
 // The plans on the page, and the ways to change them.
 import storage
 import extra/undo
+import widgets/toasts
 import ./desk { Desk }
 import ./figures { Figures, whole_hour }
 import ./plan { Edit }
@@ -46,7 +47,15 @@ tested claim @baseline.plan.layout == @plans.pinned.layout and @baseline.minute 
 
 pub fn preview(change: Edit?) { @previewed = change }
 
-pub fn apply(change: Edit) { take_step(it => it.apply(change)) }
+pub fn apply(change: Edit) {
+  take_step(it => it.apply(change))
+  if @plans.trial.hold_against(change) is some(lane) { explain_hold(lane) }
+}
+
+pub fn explain_hold(lane: Int) {
+  toasts.show("Lane {lane + 1} is held. Release it in its menu to change its marker.")
+}
+
 pub fn pin() { take_step(it => it.pin()) }
 pub fn start_from_pinned() { take_step(it => it.start_from_pinned()) }
 pub fn match_conditions() { take_step(it => it.match_conditions()) }
