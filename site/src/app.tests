@@ -1,5 +1,7 @@
 import test_tabs { css, open_tab, wait }
-import ./helpers { cashless, caution, enter_in, sample_trial, set_lanes, text_of }
+import ./helpers {
+  cashless, caution, enter_in, sample_trial, set_lanes, text_of, toggle_holds, toggle_stairs,
+}
 
 with test_tabs
 
@@ -50,6 +52,21 @@ test "a printout has the line beside the headline, without its button" {
   tab.set_printing(true)
   expect "{text_of(tab, ".caution")} Give it the trial’s"
     == caution("have an average wait of 19 sec, with 178 crossings")
+}
+
+test "a printout has the building, the stairs, the locks and the crew" {
+  tab = open_tab("/")
+  tab.click("Building on the right")
+  toggle_stairs(tab, [2])
+  toggle_holds(tab, [4])
+  enter_in(tab, "Collectors", "3")
+  tab.set_printing(true)
+  for part in [".building", ".stairs", ".tunnel", ".lock"] {
+    expect tab.is_visible(css("#trial {part}"))
+  }
+
+  expect text_of(tab, "#trial :is(.crew, .ways-in)")
+    == "Needs 5 collectors, with 3 on duty. 2 short. Building on the right, with stairs at lane 2."
 }
 
 test "the line beside the headline takes no more room once it has figures" {

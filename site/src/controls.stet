@@ -17,6 +17,7 @@ pub view Controls() {
     <section>
       <h2>"Your plaza and crew"</h2>
       <BuildingSide/>
+      <Dial setting={:collectors}/>
       <p>"Click a lane’s marker to add stairs there, or to hold it."</p>
     </section>
     <section>

@@ -1,6 +1,6 @@
 import test_tabs { BrowserTab, css, open_tab }
 import ./helpers {
-  enter_in, equal_terms, pinned_lanes, sample_pinned, sample_trial, text_of, trial_lanes,
+  enter_in, equal_terms, pinned_lanes, sample_pinned, sample_trial, set_lane, text_of, trial_lanes,
 }
 import ./settings { Setting }
 
@@ -138,4 +138,23 @@ test "while a number is being typed, Ctrl+Z leaves the plans alone" {
   tab.type("Vehicles", each("12", "", "lots"))
   tab.press("ctrl+z")
   expect pinned_lanes(tab) == sample_trial
+}
+
+test "too few collectors leave the trial short, and change nothing else" {
+  tab = open_tab("/")
+  before = text_of(tab, ".lead, .totals")
+  enter_in(tab, "Collectors", "4")
+  expect text_of(tab, "#trial .crew") == "Needs 5 collectors, with 4 on duty. 1 short."
+  expect text_of(tab, "#pinned .crew") == "Needs 6 collectors, with 10 on duty."
+  expect text_of(tab, ".crew .spot") == "1 short."
+  expect text_of(tab, ".lead, .totals") == before and not tab.is_visible("Give it the trial’s")
+
+  enter_in(tab, "Collectors", each("11", "-1"))
+  expect tab.is_visible("Collectors must be from 0 to 10.") and tab.value("Collectors") == "4"
+
+  enter_in(tab, "Collectors", "5")
+  expect text_of(tab, "#trial .crew") == "Needs 5 collectors, with 5 on duty."
+  enter_in(tab, "Collectors", "0")
+  set_lane(tab, 4, "Card")
+  expect text_of(tab, "#trial .crew") == "Needs 6 collectors, with 0 on duty. 6 short."
 }

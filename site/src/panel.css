@@ -18,6 +18,9 @@ h2 { margin: 0 auto 0 0; white-space: nowrap; }
   font-size: 0.8125rem;
 }
 
+/* It stays on one line, so that the sliders below don't move when a plan falls short. */
+.crew { margin: 0; font-size: 0.8125rem; white-space: nowrap; }
+
 .conditions, .ways-in { margin: 0; color: var(--gray); font-size: 0.75rem; }
 .tally span { white-space: nowrap; }
 .tally span:not(.spot) b { color: var(--ink); }

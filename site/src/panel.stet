@@ -3,7 +3,7 @@ import ./figures { Figures, Score, whole_hour }
 import ./footpaths { Footpaths }
 import ./geometry { Road }
 import ./notes
-import ./plan { Access, Shift }
+import ./plan { Access, Shift, collectors_needed }
 import ./plaza { Plaza }
 import ./queues { Flow }
 import ./replay
@@ -37,6 +37,7 @@ pub view Panel(title: Str, figures: Figures, buttons: view(), markers: view(), .
     </div>
     <notes.WalkNote figures={figures}/>
     <Tally arrived={@shown.arrived} flow={@shown.flow}/>
+    <Crew needed={collectors_needed(figures.plan.layout)} on_duty={figures.plan.collectors}/>
     <Conditions mix={figures.plan.traffic.mix} shift={figures.plan.shift}/>
     <WaysIn access={figures.plan.access}/>
   </section>
@@ -67,6 +68,13 @@ view Tally(arrived: Int, flow: Flow) {
     <span><b>{flow.queued().with_commas()}</b>" queued"</span>
     " + "
     <span class.spot={flow.stranded > 0}><b>{flow.stranded.with_commas()}</b>" with no lane"</span>
+  </p>
+}
+
+view Crew(needed: Int, on_duty: Int) {
+  <p class="crew">
+    "Needs {counted(needed, "collector")}, with {on_duty} on duty."
+    if needed > on_duty { " "<strong class="spot">"{needed - on_duty} short."</strong> }
   </p>
 }
 

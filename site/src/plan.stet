@@ -6,6 +6,7 @@ import ./traffic { Mix, Payment, Percent, Traffic, VehicleCount }
 pub const min_lanes = 4
 pub const max_lanes = 10
 pub const max_trips = 12
+pub const max_collectors = 10
 
 pub table Marker | label: Str | meaning: Str            | is_staffed: Bool {
   cash           | "Cash"     | "Staffed, cash or card" | true
@@ -49,6 +50,14 @@ pub fn Access.within(self, lane_count: Int) -> Access {
   Access { ..self, stairs: lane_sets.below(@stairs, lane_count) }
 }
 
+pub type CollectorCount = Int where 0 <= it <= max_collectors
+
+pub fn collectors_needed(layout: [Marker]) -> Int {
+  claim result == layout.count(it => it is :cash | :card)
+
+  layout.count(it => it.is_staffed)
+}
+
 // The defaults are for plans that were saved before those fields were added.
 pub data Plan {
   layout: Layout,
@@ -57,6 +66,8 @@ pub data Plan {
   access: Access = Access {},
   // These lanes keep their markers until they're released.
   holds: LaneSet = [],
+  // How many are on duty, which may be too few for the lanes.
+  collectors: CollectorCount = 10,
 } where access.stairs.all(it => 0 <= it < layout.size) and holds.all(it => 0 <= it < layout.size)
 
 pub Plan is Json
@@ -104,6 +115,7 @@ pub type Edit =
   | building(Side)
   | stairs(lane: Int, are_there: Bool)
   | hold(lane: Int, is_held: Bool)
+  | collectors(CollectorCount)
 
 spec fn Edit.touches(self, lane: Int) -> Bool {
   match self {
@@ -178,6 +190,7 @@ pub fn Plan.edited(take self, change: Edit) -> Plan {
     :share(payment, percent) => @traffic.mix = @traffic.mix.with_share(payment, percent)
     :breaks(count) => @shift.breaks = count
     :cash_drops(count) => @shift.cash_drops = count
+    :collectors(count) => @collectors = count
     :building(side) => @access.building = side
     :stairs(lane, are_there) => if @has_lane(lane) {
       @access.stairs = lane_sets.setting(@access.stairs, lane, are_there)

@@ -1,5 +1,7 @@
 // The numbers that the supervisor enters, and the edit that each one makes.
-import ./plan { Edit, LaneCount, Plan, TripCount, max_lanes, max_trips, min_lanes }
+import ./plan {
+  CollectorCount, Edit, LaneCount, Plan, TripCount, max_collectors, max_lanes, max_trips, min_lanes,
+}
 import ./traffic { Percent, VehicleCount, max_vehicles }
 
 pub table Setting | label: Str   | least: Int | most: Int {
@@ -10,6 +12,7 @@ pub table Setting | label: Str   | least: Int | most: Int {
   breaks          | "Breaks"     | 0          | max_trips
   cash_drops      | "Cash drops" | 0          | max_trips
   lanes           | "Lanes"      | min_lanes  | max_lanes
+  collectors      | "Collectors" | 0          | max_collectors
 }
 
 pub fn Setting.value_in(self, current: Plan) -> Int {
@@ -21,6 +24,7 @@ pub fn Setting.value_in(self, current: Plan) -> Int {
     :breaks => current.shift.breaks
     :cash_drops => current.shift.cash_drops
     :lanes => current.layout.size
+    :collectors => current.collectors
   }
 }
 
@@ -35,6 +39,7 @@ pub fn Setting.change_to(self, number: Int) -> Edit? {
     :breaks => Edit.breaks(try TripCount.of(number))
     :cash_drops => Edit.cash_drops(try TripCount.of(number))
     :lanes => Edit.lane_count(try LaneCount.of(number))
+    :collectors => Edit.collectors(try CollectorCount.of(number))
   }
 }
 

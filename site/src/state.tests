@@ -1,5 +1,5 @@
 import json
-import test_tabs { BrowserTab, open_blank_tab, open_tab }
+import test_tabs { BrowserTab, css, open_blank_tab, open_tab }
 import ./helpers {
   crash_and_reopen, enter_in, pinned_lanes, sample_pinned, sample_trial, set_lane, text_of,
   trial_lanes,
@@ -90,6 +90,15 @@ test "plans that an earlier version saved are taken over" {
   expect text_of(tab, ".tally span:first-child") == "400 arrived 500 arrived"
 }
 
+test "an earlier save has the building on the left, no stairs, no holds and 10 collectors" {
+  tab = open_tab("/")
+  tab.store(each(:unsent, :local), "toll-plaza-desk", first_version_save)
+  tab.reload()
+  expect text_of(tab, "#pinned :is(.crew, .ways-in)")
+    == "Needs 2 collectors, with 10 on duty. Building on the left, with no stairs."
+  expect text_of(tab, ".totals div:last-child dd") == "14 22" and tab.count(css(".lock")) == 0
+}
+
 test "two tabs share the plans, and one can't undo the other's work" {
   (first, second) = (open_tab("/"), open_tab("/"))
   set_lane(first, 1, "Tag")
@@ -127,6 +136,10 @@ test "however a save is damaged, other plans are never passed off as the saved o
     (`"closed",`, ""),
     ("400", "-400"),
     ("51", "50"),
+    (`"shift"`, `"holds":[4],"shift"`),
+    (`"shift"`, `"access":{"stairs":[-1]},"shift"`),
+    (`"shift"`, `"access":{"stairs":[2,2]},"shift"`),
+    (`"shift"`, `"collectors":11,"shift"`),
   ] {
     damaged.push(save.replace(good, bad))
   }
