@@ -85,7 +85,7 @@ test "the line beside the headline takes no more room once it has figures" {
 test "the widest plaza fits a phone, a tablet and a laptop" {
   set_time_limit(120s)
   tab = open_tab("/")
-  tab.resize(each(360, 760, 1100), 800)
+  tab.resize(each(360, 760, 780, 1100, 1216), 800)
   enter_in(tab, "Lanes", "10")
   enter_in(tab, "Vehicles", "60")
   wait(1s)

@@ -94,6 +94,18 @@ pub fn Plan.with_conditions_of(self, other: Plan) -> Plan {
   }
 }
 
+// The plan with every lane closed but those that are held.
+pub fn Plan.cleared(self) -> Plan {
+  Plan {
+    ..self,
+    layout: List.filled_by(@layout.size, lane => if @holds.has(lane) {
+      @layout[lane]
+    } else {
+      :closed
+    }),
+  }
+}
+
 pub const sample = Plan {
   layout: [:card, :tag, :cash, :cash, :tag, :cash, :card, :card],
   traffic: Traffic { vehicles: 3000, mix: Mix { cash: 23, card: 26, tag: 51 } },

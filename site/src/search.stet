@@ -1,54 +1,61 @@
-// Looks for good layouts. Ten lanes have a million, so it starts from each mix of markers with the
-// booths nearest the building, and then tries small changes to the best that it has found.
+// Looks for good markers for the lanes that aren't held. Ten lanes have a million layouts, so it
+// starts from each mix of markers with the booths nearest the building or the stairs, and then
+// tries small changes to the best that it has found.
 import ./figures { Score }
 import ./frontier { Candidate, Frontier }
-import ./plan { Access, LaneCount, Layout, Marker, Plan, Shift }
+import ./plan { Layout, Marker, Plan, collectors_needed }
 import ./queues
-import ./traffic { Traffic, Vehicle, ms_per_hour }
+import ./traffic { Vehicle, ms_per_hour }
 import ./visits
 import ./walks
 
-// Up to this many lanes, it's as quick to try every layout.
-const small_plaza = 5
+// With up to this many lanes unheld, it's as quick to try every layout.
+const few_lanes = 5
+
+// A marker for each of a search's `free_lanes`, in their order.
+type Choice = List<Marker>
 
 pub type Search {
   pub readonly best: Frontier,
-  traffic: Traffic,
+  plaza: Plan,
   vehicles: List<Vehicle>,
-  shift: Shift,
-  access: Access,
-  untried: List<Layout>,
+  // The lanes that aren't held, from the nearest to the building or stairs to the farthest.
+  free_lanes: List<Int>,
+  untried: List<Choice>,
   tried: Set<Layout> = Set(),
   varied: Set<Layout> = Set(),
 }
-  claim @vehicles == @traffic.arrivals()
-  claim every method {
-    @traffic == old @traffic and @shift == old @shift and @access == old @access
-  }
-  // A suggestion has the figures that trying it will give, and a lane for every driver.
+  claim @vehicles == @plaza.traffic.arrivals()
+  claim every lane in @free_lanes { not @plaza.holds.has(lane) }
+  claim every method { @plaza == old @plaza }
+  // A suggestion keeps the holds, and fits the crew.
+  claim every one in @best.kept { fits(one.layout, @plaza) }
+  // It has the figures that trying it will give, and a lane for every driver.
   claim every one in @best.kept {
-    one.score.is_right_for(Plan {
-      layout: one.layout,
-      traffic: @traffic,
-      shift: @shift,
-      access: @access,
-    })
+    one.score.is_right_for(Plan { ..@plaza, layout: one.layout })
   }
   claim every one in @best.kept { @vehicles.all(it => visits.has_a_lane(one.layout, it)) }
 
-pub fn Search.new(lane_count: LaneCount, traffic: Traffic, shift: Shift, access: Access) -> Search {
-  claim result.traffic == traffic and result.shift == shift and result.access == access
+spec fn fits(layout: [Marker], plaza: Plan) -> Bool {
+  layout.size == plaza.layout.size
+    and layout.count(it => it is :cash | :card) <= plaza.collectors
+    and every lane in plaza.holds { layout[lane] == plaza.layout[lane] }
+}
 
+// Of the plaza's markers, only those that are held matter.
+pub fn Search.new(plaza: Plan) -> Search {
+  claim result.plaza == plaza
+
+  free_lanes = walks.nearest_first(plaza.layout, plaza.access).filter(it => not plaza.holds.has(it))
   Search {
     best: Frontier(),
-    traffic,
-    vehicles: traffic.arrivals(),
-    shift,
-    access,
-    untried: if lane_count <= small_plaza {
-      all_layouts(lane_count)
+    plaza,
+    vehicles: plaza.traffic.arrivals(),
+    free_lanes,
+    untried: if free_lanes.size <= few_lanes {
+      all_choices(free_lanes.size)
     } else {
-      grouped_layouts(lane_count)
+      grouped_choices(free_lanes.size)
     },
   }
 }
@@ -58,11 +65,11 @@ pub fn Search.tried_count(self) -> Int { @tried.size }
 // Does a little of the work, so that the page can go on responding. Returns false when it's over.
 pub fn Search.advance(edit self, steps: Int) -> Bool {
   for _ in 0..steps {
-    if @untried.pop() is some(layout) {
-      @consider(layout)
+    if @untried.pop() is some(choice) {
+      @consider(choice)
     } else {
       next = @best.kept.first_where(it => not @varied.has(it.layout)) else return false
-      @untried = variations(next.layout)
+      @untried = variations(@free_lanes.map(it => next.layout[it]))
       @varied.add(next.layout)
     }
   }
@@ -70,58 +77,68 @@ pub fn Search.advance(edit self, steps: Int) -> Bool {
   true
 }
 
-fn Search.consider(edit self, layout: Layout) {
-  if @tried.has(layout) { return }
+fn Search.consider(edit self, choice: Choice) {
+  layout = @layout_with(choice)
+  if collectors_needed(layout) > @plaza.collectors or @tried.has(layout) { return }
   @tried.add(layout)
-  score =
-    Score(queues.run(layout, @vehicles, ms_per_hour), walks.to_booths(layout, @shift, @access))
-  prove score.is_right_for(Plan { layout, traffic: @traffic, shift: @shift, access: @access })
+  flow = queues.run(layout, @vehicles, ms_per_hour)
+  score = Score(flow, walks.to_booths(layout, @plaza.shift, @plaza.access))
+  prove score.is_right_for(Plan { ..@plaza, layout })
   @best.offer(Candidate { layout, score })
 }
 
-// A layout's markers are the digits of its number, in base four.
-fn all_layouts(lane_count: LaneCount) -> List<Layout> {
-  base: Int = Marker.all.size
-  var layouts = List<Layout>()
-  for number in 0..base.pow(lane_count) {
-    layouts.push(List.filled_by(lane_count, lane => Marker.all[number / base.pow(lane) % base]))
-  }
-
-  layouts
+fn Search.layout_with(self, choice: Choice) -> Layout {
+  var layout = @plaza.layout
+  for i, lane in @free_lanes { layout[lane] = choice[i] }
+  layout
 }
 
-fn grouped_layouts(lane_count: LaneCount) -> List<Layout> {
-  var layouts = List<Layout>()
+// A choice's markers are the digits of its number, in base four.
+fn all_choices(lane_count: Size) -> List<Choice> {
+  base: Int = Marker.all.size
+  var choices = List<Choice>()
+  for number in 0..base.pow(lane_count) {
+    choices.push(List.filled_by(lane_count, lane => Marker.all[number / base.pow(lane) % base]))
+  }
+
+  choices
+}
+
+// Every mix of markers is here. It's the mix alone that decides who can pay and how many collectors
+// that takes, so if any layout will do, one of these will.
+fn grouped_choices(lane_count: Size) -> List<Choice> {
+  var choices = List<Choice>()
   for cash_end in 0..=lane_count {
     for card_end in cash_end..=lane_count {
       for tag_end in card_end..=lane_count {
         ends = [cash_end, card_end, tag_end]
-        layouts.push(List.filled_by(lane_count, lane => Marker.all[ends.count(end => end <= lane)]))
+        choices.push(List.filled_by(lane_count, lane => Marker.all[ends.count(end => end <= lane)]))
       }
     }
   }
 
-  layouts
+  choices
 }
 
-// Every layout that's one new marker or one swap away, or has all its markers moved out by a lane.
-fn variations(layout: Layout) -> List<Layout> {
-  var shifted: List<Marker> = [:closed]
-  shifted.extend(layout[..layout.size - 1])
-  var layouts: List<Layout> = [shifted]
-  for lane in 0..layout.size {
+// Every choice that's one new marker or one swap away, or has all its markers moved out by a lane.
+fn variations(choice: Choice) -> List<Choice> {
+  var shifted: Choice = [:closed]
+  shifted.extend(choice)
+  shifted.truncate(choice.size)
+  var choices: List<Choice> = [shifted]
+  for lane in 0..choice.size {
     for marker in Marker.all {
-      var changed = layout
+      var changed = choice
       changed[lane] = marker
-      layouts.push(changed)
+      choices.push(changed)
     }
 
     for other in 0..lane {
-      var swapped = layout
+      var swapped = choice
       swapped.swap(lane, other)
-      layouts.push(swapped)
+      choices.push(swapped)
     }
   }
 
-  layouts
+  choices
 }

@@ -1,10 +1,15 @@
 import ./figures { Figures }
-import ./plan { Plan, sample }
-import ./traffic { Mix }
+import ./plan { CollectorCount, LaneCount, Side, sample }
+import ./traffic { Mix, Traffic }
+
+fn finished(plaza: Plan) -> Search {
+  var search = Search(plaza.cleared())
+  while search.advance(100) {}
+  search
+}
 
 fn best_for(lane_count: LaneCount, traffic: Traffic) -> List<Candidate> {
-  var search = Search(lane_count, traffic, sample.shift, sample.access)
-  while search.advance(100) {}
+  search = finished(Plan { ..sample, traffic }.edited(:lane_count(lane_count)))
   search.best.kept.sorted_by(it => it.score.crossings)
 }
 
@@ -32,4 +37,72 @@ test "on a wider plaza, each suggestion has that many lanes, and the figures tha
     expect one.layout.size == 6
     expect one.score == Figures(Plan { ..sample, traffic, layout: one.layout }).score()
   }
+}
+
+data Lane { marker: Marker, is_held: Bool, has_stairs: Bool }
+type Lanes = List<Lane> where 4 <= it.size <= 10
+
+fn plaza_of(lanes: Lanes, building: Side, collectors: CollectorCount, traffic: Traffic) -> Plan {
+  var plaza = Plan { ..sample, layout: lanes.map(it => it.marker), traffic, collectors }
+  for i, lane in lanes {
+    plaza = plaza.edited(:hold(i, lane.is_held)).edited(:stairs(i, lane.has_stairs))
+  }
+
+  plaza.edited(:building(building))
+}
+
+fn layouts_that_fit(plaza: Plan) -> List<List<Marker>> {
+  var layouts: List<List<Marker>> = [[]]
+  for lane, kept in plaza.layout {
+    markers = Marker.all.filter(it => it == kept or not plaza.holds.has(lane))
+    layouts = layouts.flat_map(layout => markers.map(it => layout + [it]))
+  }
+
+  layouts.filter(layout => layout.count(it => it is :cash | :card) <= plaza.collectors)
+}
+
+test "with five or fewer lanes unheld, every layout that fits is tried" (
+  lanes: Lanes,
+  building: Side,
+  collectors: CollectorCount,
+) {
+  var plaza = plaza_of(lanes, building, collectors, Traffic { ..sample.traffic, vehicles: 10 })
+  for lane in 0..lanes.size {
+    if lanes.size - plaza.holds.size > 5 { plaza = plaza.edited(:hold(lane, true)) }
+  }
+
+  search = finished(plaza)
+  layouts = layouts_that_fit(plaza)
+  expect search.tried_count() == layouts.size and layouts.all(it => search.tried.has(it))
+}
+
+type OneOfThree = Int where 0 <= it <= 2
+
+test "at any size, something is suggested just when some layout fits and strands nobody" (
+  lanes: Lanes,
+  building: Side,
+  crew: OneOfThree,
+  cash: OneOfThree,
+  card: OneOfThree,
+) {
+  held = lanes.filter(it => it.is_held).map(it => it.marker)
+  held_booths = held.count(it => it is :cash | :card)
+  collectors = (held_booths + [-1, 0, 1][crew]).clamp(0, 10)
+  mix = sample.traffic.mix
+    .with_share(:cash, [0, 50, 100][cash])
+    .with_share(:card, [0, 30, 100][card])
+
+  // The least that will do is a booth for those who need one, and a tag lane for those with tags.
+  lacks_booth = (mix.cash > 0 and not held.has(:cash)) or (mix.card > 0 and held_booths == 0)
+  lacks_tag = mix.tag > 0 and not held.has(:tag)
+  is_possible = [lacks_booth, lacks_tag].count(it => it) <= lanes.size - held.size
+    and held_booths + (if lacks_booth { 1 } else { 0 }) <= collectors
+
+  search = finished(plaza_of(lanes, building, collectors, Traffic { vehicles: 10, mix }))
+  expect search.best.shortlist().is_empty() == not is_possible
+}
+
+test "with every lane held, the only layout to suggest is the one that's there" {
+  search = finished(Plan { ..sample, holds: [0, 1, 2, 3, 4, 5, 6, 7] })
+  expect search.best.shortlist().map(it => it.layout) == [sample.layout]
 }

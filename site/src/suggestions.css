@@ -4,7 +4,7 @@ p { margin: 0.25rem 0 1rem; color: var(--gray); font: 1rem / 1.3 var(--font-seri
 
 .findings {
   display: grid;
-  grid-template-columns: minmax(0, 1fr) minmax(37rem, 1fr);
+  grid-template-columns: minmax(0, 1fr) minmax(43rem, 1fr);
   align-items: start;
   min-height: 30rem;
   gap: 1.5rem 2.5rem;
@@ -14,6 +14,6 @@ p { margin: 0.25rem 0 1rem; color: var(--gray); font: 1rem / 1.3 var(--font-seri
 .shortlist :global(td) { height: auto; padding-block: 0.2rem; }
 .shortlist :global(tr:has(.on-trial)) { --row-background: var(--selected); }
 
-@media screen and (width < 66rem) {
+@media screen and (width < 76rem) {
   .findings { grid-template-columns: minmax(0, 1fr); }
 }

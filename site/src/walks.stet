@@ -113,8 +113,21 @@ fn live_lanes(layout: [Marker], start: Start, booth: Int) -> List<Int> {
   lanes
 }
 
+fn building_start(layout: [Marker], access: Access) -> Start {
+  Start { edge: if access.building == :left { 0 } else { layout.size } }
+}
+
+// All the lanes, in order of how far their islands are from the building or any stairs.
+pub fn nearest_first(layout: [Marker], access: Access) -> List<Int> {
+  edges = access.stairs + [building_start(layout, access).edge]
+  lanes: List<Int> = List.filled_by(layout.size, lane => lane)
+  lanes.sorted_by(
+    lane => edges.map(it => (it - lane).abs()).min() else panic("the building is missing")
+  )
+}
+
 fn best_start(layout: [Marker], access: Access, booth: Int) -> Start {
-  var best = Start { edge: if access.building == :left { 0 } else { layout.size } }
+  var best = building_start(layout, access)
   for edge in access.stairs {
     stairs = Start { edge, is_stairs: true }
 
