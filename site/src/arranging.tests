@@ -1,4 +1,4 @@
-import test_tabs { BrowserTab, css, open_tab, role, wait }
+import test_tabs { BrowserTab, css, open_tab, role }
 import ./helpers {
   enter_in, sample_trial, set_lane, text_of, toggle_holds, toggle_stairs, trial_lanes,
 }
@@ -104,4 +104,15 @@ test "stairs beyond the pinned lanes don't count against them, and go with their
   tab.click("Undo")
   expect tab.is_visible("Lane 10: Card, held")
   expect text_of(tab, "#trial .ways-in") == "Building on the left, with stairs at lane 10."
+}
+
+test "a lock doesn't hide the stairs beside it" {
+  tab = open_tab("/")
+  toggle_holds(tab, [2])
+  toggle_stairs(tab, [2, 3])
+  for width in [1280, 320] {
+    tab.resize(width, 800)
+    lock = tab.bounding_box(css(".lock"))
+    expect tab.bounding_boxes(css(".stairs")).map(it => it.overlaps(lock)) == [false, false]
+  }
 }

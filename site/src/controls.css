@@ -23,10 +23,6 @@ p { margin: 0; color: var(--gray); font-size: 0.75rem; line-height: 1.25; }
 .dial input { width: 100%; min-width: 0; height: 1.75rem; min-height: 0; --ring: var(--ink); }
 .dial input[inputmode] { padding: 0 0.4rem; text-align: end; font-variant-numeric: tabular-nums; }
 
-@media screen and (46rem <= width < 60rem) {
-  section:nth-child(3) { grid-row: span 2; }
-}
-
 @media screen and (width < 66rem) {
   aside { grid-column: 1 / -1; }
 }

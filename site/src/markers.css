@@ -31,17 +31,17 @@
 
 .lock {
   position: absolute;
-  top: -7px;
-  right: -3px;
+  bottom: -7px;
+  right: -4px;
   display: flex;
-  padding: 2px;
+  padding: 1.5px;
   border: 1px solid var(--ink);
   border-radius: 50%;
   background: var(--paper);
   color: var(--ink);
 }
 
-.token .lock :global(svg) { width: clamp(8px, 30cqw, 12px); stroke-width: 3; }
+.token .lock :global(svg) { width: clamp(7px, 26cqw, 11px); stroke-width: 3; }
 
 /* Where a word would be too small to read, the icon takes its room. */
 @container (width < 27px) {

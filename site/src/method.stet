@@ -10,7 +10,7 @@ pub view Method() {
       "at the top of a lane counts those farther back. Each dotted line is one collector’s walk, "
       "with a circle on every live lane that it crosses. A solid gray band is the tunnel, which runs "
       "under the lanes from the building to the stairs. Color marks the lane with the longest wait, "
-      "and the walk with the most crossings."
+      "and the walk with the most crossings. A lock marks a lane that’s held."
     </p>
     <p>
       <strong>"The queues. "</strong>
