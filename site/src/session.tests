@@ -5,8 +5,13 @@ import test_tabs { BrowserTab, css, open_tab }
 import ./desk { Desk }
 import ./figures { Figures }
 import ./headline
-import ./helpers { caution, crash_and_reopen, enter_in, no_wait, set_lane, text_of }
-import ./plan { LaneCount, Marker, Plan, TripCount, max_lanes, max_trips, min_lanes }
+import ./helpers {
+  caution, crash_and_reopen, enter_in, no_wait, set_lane, text_of, toggle_holds, toggle_stairs,
+}
+import ./plan {
+  CollectorCount, LaneCount, Marker, Plan, Side, TripCount, max_collectors, max_lanes, max_trips,
+  min_lanes,
+}
 import ./traffic { Mix, VehicleCount, max_vehicles }
 import ./wording { counted, duration }
 
@@ -19,6 +24,10 @@ type Step =
   | all_cards
   | breaks(TripCount)
   | cash_drops(TripCount)
+  | building(Side)
+  | stairs(lane: Int)
+  | hold(lane: Int)
+  | collectors(CollectorCount)
   | pin
   | copy_to_trial
   | give_traffic
@@ -35,19 +44,43 @@ data Model { now: Pair, past: List<Pair> = [], future: List<Pair> = [] }
 
 const samples = Pair { pinned: Desk().pinned, trial: Desk().trial }
 
+fn toggled(lanes: List<Int>, lane: Int) -> List<Int> {
+  if lanes.has(lane) { lanes.filter(it => it != lane) } else { (lanes + [lane]).sorted() }
+}
+
+// Of the pinned plan, the headline may use nothing but its lanes.
+fn on_equal_terms(pinned: Plan, trial: Plan) -> Plan {
+  var matched = pinned
+  matched.traffic = trial.traffic
+  matched.shift = trial.shift
+  matched.access.building = trial.access.building
+  matched.access.stairs = trial.access.stairs.filter(it => it < pinned.layout.size)
+  matched
+}
+
 fn Model.follow(edit self, step: Step) {
   before = copy @now
+  size = before.trial.layout.size
   match step {
-    :place(marker, lane) => @now.trial.layout[lane % before.trial.layout.size] = marker
-    :lanes(count) =>
+    :place(marker, lane) => if not before.trial.holds.has(lane % size) {
+      @now.trial.layout[lane % size] = marker
+    }
+    :lanes(count) => {
+      @now.trial.holds.retain(it => it < count)
+      @now.trial.access.stairs.retain(it => it < count)
       @now.trial.layout = (before.trial.layout + List.filled(count, Marker.closed))[..count]
+    }
     :vehicles(count) => @now.trial.traffic.vehicles = count
     :all_cards => @now.trial.traffic.mix = Mix { cash: 0, card: 100, tag: 0 }
     :breaks(count) => @now.trial.shift.breaks = count
     :cash_drops(count) => @now.trial.shift.cash_drops = count
+    :building(side) => @now.trial.access.building = side
+    :stairs(lane) => @now.trial.access.stairs = toggled(before.trial.access.stairs, lane % size)
+    :hold(lane) => @now.trial.holds = toggled(before.trial.holds, lane % size)
+    :collectors(count) => @now.trial.collectors = count
     :pin => @now.pinned = before.trial
     :copy_to_trial => @now.trial = before.pinned
-    :give_traffic => @now.pinned = Plan { ..before.trial, layout: before.pinned.layout }
+    :give_traffic => @now.pinned = on_equal_terms(before.pinned, before.trial)
     :reset => @now = samples
     :undo => if @past.pop() is some(earlier) {
       @now = earlier
@@ -71,13 +104,18 @@ fn click_if_offered(tab: BrowserTab, button: Str) {
 }
 
 fn perform(tab: BrowserTab, step: Step) {
+  size = tab.count(css("#trial .lane"))
   match step {
-    :place(marker, lane) => set_lane(tab, lane % tab.count(css("#trial .lane")) + 1, marker.label)
+    :place(marker, lane) => set_lane(tab, lane % size + 1, marker.label)
     :lanes(count) => enter_in(tab, "Lanes", "{count}")
     :vehicles(count) => enter_in(tab, "Vehicles", "{count}")
     :all_cards => enter_in(tab, "Card %", "100")
     :breaks(count) => enter_in(tab, "Breaks", "{count}")
     :cash_drops(count) => enter_in(tab, "Cash drops", "{count}")
+    :building(side) => tab.click("Building on the {side.name}")
+    :stairs(lane) => toggle_stairs(tab, [lane % size + 1])
+    :hold(lane) => toggle_holds(tab, [lane % size + 1])
+    :collectors(count) => enter_in(tab, "Collectors", "{count}")
     :pin => click_if_offered(tab, "Pin this plan")
     :copy_to_trial => click_if_offered(tab, "Copy to the trial")
     :give_traffic => click_if_offered(tab, "Give it the trial’s")
@@ -105,21 +143,49 @@ fn expect_panel(tab: BrowserTab, id: Str, expected: Plan) {
     == "{mix.cash}% cash, {mix.card}% card, {mix.tag}% tag. "
       + "{counted(expected.shift.breaks, "break")} and "
       + "{counted(expected.shift.cash_drops, "cash drop")} a shift."
+  expect_plaza_and_crew(tab, id, expected)
 }
 
-// Of the pinned plan, the headline may know nothing but its lanes.
+fn numbers_in(text: Str) -> List<Int> {
+  text.replace(",", "").replace(".", "").words().list().filter_map(it => it.to_int())
+}
+
+fn expect_plaza_and_crew(tab: BrowserTab, id: Str, expected: Plan) {
+  ways_in = text_of(tab, "#{id} .ways-in")
+  expect ways_in.starts_with("Building on the {expected.access.building.name}")
+  expect numbers_in(ways_in) == expected.access.stairs.map(it => it + 1)
+
+  expect tab.count(css("#{id} .lock")) == expected.holds.size
+  for lane in expected.holds {
+    expect tab.count(css("#{id} .marker-row > :nth-child({lane + 1}) .lock")) == 1
+  }
+
+  needed: Int = expected.layout.count(it => it is :cash | :card)
+  var crew: List<Int> = [needed, expected.collectors]
+  if needed > expected.collectors { crew.push(needed - expected.collectors) }
+  expect numbers_in(text_of(tab, "#{id} .crew")) == crew
+}
+
 fn expect_lead(tab: BrowserTab, pinned: Plan, trial: Plan) {
-  baseline = Figures(Plan { layout: pinned.layout, traffic: trial.traffic, shift: trial.shift })
+  baseline = Figures(on_equal_terms(pinned, trial))
   expect text_of(tab, "h1") == headline.write(baseline, Figures(trial))
 
   score = baseline.score()
   crossings = counted(score.crossings, "crossing")
-  expected = if baseline.plan == pinned {
-    ""
-  } else if score.stranded == 0 {
-    caution("have an average wait of {duration(score.wait)}, with {crossings}")
+  outcome = if score.stranded == 0 {
+    "have an average wait of {duration(score.wait)}, with {crossings}"
   } else {
-    caution("strand {counted(score.stranded, "driver")}, with {crossings}")
+    "strand {counted(score.stranded, "driver")}, with {crossings}"
+  }
+
+  has_own_numbers = pinned.traffic != trial.traffic or pinned.shift != trial.shift
+  expected = match (has_own_numbers, pinned.access != baseline.plan.access) {
+    (false, false) => ""
+    (true, false) => caution(outcome)
+    (false, true) => caution(outcome).replace("traffic and trips", "building and stairs")
+    (true, true) => caution(outcome)
+      .replace("own traffic and trips", "own")
+      .replace("traffic and trips", "traffic, trips, building and stairs")
   }
 
   expect text_of(tab, ".caution") == expected
@@ -146,6 +212,15 @@ test "both panels follow the model through every kind of step" {
   ])
 }
 
+test "the plaza and the crew are pinned, copied, reset, undone and saved with their plan" {
+  set_time_limit(120s)
+  check_session([
+    :stairs(7), :crash, :hold(1), :crash, :collectors(3), :crash, :place(:tag, 1), :pin, :lanes(6),
+    :building(:right), :crash, :hold(2), :stairs(3), :collectors(7), :breaks(1), :give_traffic,
+    :undo, :copy_to_trial, :reset, :undo, :redo,
+  ])
+}
+
 test "no kind of step is lost if the browser crashes straight after it" {
   set_time_limit(120s)
   check_session([
@@ -157,7 +232,7 @@ test "no kind of step is lost if the browser crashes straight after it" {
 
 // A few long sessions cost far less than a tab for each generated list, and undo more deeply.
 test "both panels follow the model through long sessions of shuffled steps" {
-  set_time_limit(120s)
+  set_time_limit(300s)
   var generator = random.new(each(1, 2, 3))
   var steps: List<Step> = [:reload, :reset, :all_cards]
   for marker in Marker.all {
@@ -167,6 +242,10 @@ test "both panels follow the model through long sessions of shuffled steps" {
     steps.push(:vehicles(generator.below(max_vehicles + 1)))
     steps.push(:breaks(generator.below(max_trips + 1)))
     steps.push(:cash_drops(generator.below(max_trips + 1)))
+    steps.push(:building(Side.all[generator.below(2)]))
+    steps.push(:stairs(generator.below(max_lanes)))
+    steps.push(:hold(generator.below(max_lanes)))
+    steps.push(:collectors(generator.below(max_collectors + 1)))
   }
 
   generator.shuffle(edit steps)
