@@ -87,7 +87,7 @@ view UnreadableNotice() {
 
 view Lead() {
   <div class="lead">
-    <h1 aria-live="polite">{headline.write(state.baseline, state.trial)}</h1>
+    <h1 aria-live="polite">{headline.on_equal_terms(state.baseline, state.trial)}</h1>
     if state.pinned.plan.has_conditions_of(state.trial.plan) {
       <p>
         "Every staffed booth is somewhere a person has to walk to. Drag markers onto the trial "

@@ -28,7 +28,7 @@ pub data Score { wait: Int, crossings: Int, stranded: Int }
 pub fn Figures.new(plan: Plan, minute: Minute = whole_hour) -> Figures uses nothing {
   spec came = plan.traffic.arrivals()[..result.arrived]
   spec made = visits.of(plan.layout, came)
-  claim result.plan == plan and result.minute == minute
+  claim identical(result.plan, plan) and result.minute == minute
   claim result.flow.served() + result.flow.queued() + result.flow.stranded == result.arrived
   claim if minute == whole_hour { result.arrived == plan.traffic.vehicles }
   claim every lane in 0..plan.layout.size {
@@ -54,6 +54,13 @@ pub fn Figures.new(plan: Plan, minute: Minute = whole_hour) -> Figures uses noth
     every lane in walk.crossed { plan.layout[lane] != :closed }
   }
 
+  // No collector has a way to her booth over fewer live lanes.
+  claim every walk in result.walks {
+    every edge in walks.ways_in(plan.layout, plan.access) {
+      walk.crossed.size <= walks.open_between(plan.layout, edge, walk.booth).size
+    }
+  }
+
   arrived = (plan.traffic.vehicles * minute).ceil_div(whole_hour)
   count_at_ms = minute * ms_per_hour / whole_hour
   vehicles = plan.traffic.arrivals()
@@ -75,6 +82,16 @@ pub spec fn Score.is_right_for(self, plan: Plan) -> Bool {
   visits.is_average(@wait, made.sum(it => it.wait_ms()), made.size)
     and @crossings == walks.total_crossings(plan.layout, plan.shift, plan.access)
     and @stranded == vehicles.count(it => not visits.has_a_lane(plan.layout, it))
+}
+
+// The building and stairs change no queue, and holds and collectors change no figure at all.
+pub proof fn depend_on_no_more(one: Plan, other: Plan, minute: Minute) {
+  require one.layout == other.layout, one.traffic == other.traffic
+  claim if Figures(one, minute: minute) returns first
+      and Figures(other, minute: minute) returns second {
+    first.flow == second.flow
+      and if one.shift == other.shift and one.access == other.access { first.walks == second.walks }
+  }
 }
 
 pub spec fn are_totals_of(plan: Plan, flow: Flow, all_walks: [Walk]) -> Bool {

@@ -41,6 +41,13 @@ pub proof fn is_even_handed(one: Score, other: Score) {
   claim (verdict(one, other) == :safer_but_slower) == (verdict(other, one) == :faster_but_riskier)
 }
 
+// Judges the pinned lanes under the trial's conditions, and only runs their hour again if it has
+// to.
+pub fn on_equal_terms(pinned: Figures, trial: Figures) -> Text {
+  if pinned.plan.has_conditions_of(trial.plan) { return write(pinned, trial) }
+  write(Figures(pinned.plan.with_conditions_of(trial.plan)), trial)
+}
+
 pub fn write(pinned: Figures, trial: Figures) -> Text {
   // Only the lanes may differ, or they'd be credited with what the other conditions did.
   proved require pinned.plan.has_conditions_of(trial.plan)

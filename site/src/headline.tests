@@ -1,4 +1,4 @@
-import ./plan { Layout, Plan, sample }
+import ./plan { Edit, Layout, Plan, sample }
 import ./traffic { Mix, Traffic }
 
 const usual = Score { wait: 100, crossings: 50, stranded: 0 }
@@ -59,4 +59,16 @@ test "the sentence is about the trial, and only describes a plan when both are t
     == "The trial plan comes out even, on waiting and on live-lane crossings"
   expect write(far, far)
     == "Drivers wait 9 min 58 sec on average, and collectors cross a live lane 10 times a shift"
+}
+
+test "the lanes aren't credited with the trial's building or stairs" {
+  pinned = with_cash_only([:cash, :tag, :closed, :closed])
+  moved = pinned.plan.edited(:swap(0, 1)).edited(each(Edit.building(:right), Edit.stairs(1, true)))
+  expected = if moved.access.stairs.is_empty() {
+    "spares collectors 10 live-lane"
+  } else {
+    "comes out even"
+  }
+
+  expect on_equal_terms(pinned, Figures(moved)).starts_with("The trial plan {expected}")
 }

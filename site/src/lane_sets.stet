@@ -3,6 +3,7 @@ pub type LaneSet = List<Int> where every i in 1..it.size { it[i - 1] < it[i] }
 
 pub fn below(lanes: LaneSet, limit: Int) -> LaneSet {
   claim every lane: Int { result.has(lane) == (lanes.has(lane) and lane < limit) }
+  claim never panics
 
   lanes.filter(it => it < limit)
 }

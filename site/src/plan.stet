@@ -1,4 +1,4 @@
-// A plan is everything that the figures depend on.
+// A plan is everything that the figures and the suggestions depend on.
 import json { Json }
 import ./lane_sets { LaneSet }
 import ./traffic { Mix, Payment, Percent, Traffic, VehicleCount }
@@ -47,6 +47,8 @@ pub Access is Json
 
 // Leaves out the stairs that a plaza of this size has no island for.
 pub fn Access.within(self, lane_count: Int) -> Access {
+  claim never panics
+
   Access { ..self, stairs: lane_sets.below(@stairs, lane_count) }
 }
 
@@ -72,19 +74,21 @@ pub data Plan {
 
 pub Plan is Json
 
-// Whether the plans differ in nothing but their lanes, which makes them fair to compare. The
-// other's stairs beyond this plan's last lane don't count.
+// Whether the plans' figures differ only because of their lanes, which makes them fair to compare.
+// The other's stairs beyond this plan's last lane don't count.
 pub fn Plan.has_conditions_of(self, other: Plan) -> Bool {
   claim result == (@with_conditions_of(other) == self)
 
   @traffic == other.traffic
     and @shift == other.shift
-    and @access == other.access.within(@layout.size)
+    and @access.building == other.access.building
+    and @access.stairs == other.access.stairs.filter(it => it < @layout.size)
 }
 
 // These lanes, under the other plan's traffic, trips, building and stairs.
 pub fn Plan.with_conditions_of(self, other: Plan) -> Plan {
   claim result.layout == @layout and result.has_conditions_of(other)
+  claim result.holds == @holds and result.collectors == @collectors
 
   Plan {
     ..copy self,
@@ -96,6 +100,9 @@ pub fn Plan.with_conditions_of(self, other: Plan) -> Plan {
 
 // The plan with every lane closed but those that are held.
 pub fn Plan.cleared(self) -> Plan {
+  claim result.layout.size == @layout.size and Plan { ..result, layout: @layout } == self
+  claim every lane in @holds { result.layout[lane] == @layout[lane] }
+
   Plan {
     ..self,
     layout: List.filled_by(@layout.size, lane => if @holds.has(lane) {
@@ -189,15 +196,38 @@ pub fn Plan.edited(take self, change: Edit) -> Plan {
   }
 
   claim if change is :place(_, _) | :swap(_, _) { result.layout.size == earlier.size }
-  claim if change is :place(_, _) | :swap(_, _) | :arrange(_) { result.has_conditions_of(old self) }
+  claim if change is :place(_, _) | :swap(_, _) | :arrange(_) {
+    result.has_conditions_of(old self) and result.collectors == old @collectors
+  }
+
+  // The building, stairs and holds change only when they're named, or their lane is removed.
+  claim result.access.building
+    == (if change is :building(side) { side } else { old @access.building })
+  claim every lane in 0..result.layout.size {
+    result.access.stairs.has(lane)
+      == (if change is :stairs(at, are_there) and at == lane {
+        are_there
+      } else {
+        (old @access.stairs).has(lane)
+      })
+  }
+
+  claim every lane in 0..result.layout.size {
+    result.holds.has(lane)
+      == (if change is :hold(at, is_held) and at == lane { is_held } else { held.has(lane) })
+  }
+
+  // Describing the plaza and the crew leaves alone all that the queues depend on.
+  claim if change is :building(_) | :stairs(_, _) | :hold(_, _) | :collectors(_) {
+    result.layout == earlier and result.traffic == old @traffic and result.shift == old @shift
+  }
 
   if @hold_against(change) is not none { return self }
   match change {
     :place(marker, lane) => if @has_lane(lane) { @layout[lane] = marker }
     :swap(from, to) => if @has_lane(from) and @has_lane(to) { @layout.swap(from, to) }
     :arrange(layout) => return @with_layout(layout)
-    :lane_count(count) =>
-      return @with_layout(List.filled_by(count, i => @layout.get(i) else Marker.closed))
+    :lane_count(count) => return @with_layout(resized(@layout, count))
     :vehicles(count) => @traffic.vehicles = count
     :share(payment, percent) => @traffic.mix = @traffic.mix.with_share(payment, percent)
     :breaks(count) => @shift.breaks = count
@@ -213,8 +243,17 @@ pub fn Plan.edited(take self, change: Edit) -> Plan {
   self
 }
 
+fn resized(layout: [Marker], count: LaneCount) -> Layout {
+  claim result.size == count
+  claim never panics
+
+  List.filled_by(count, i => layout.get(i) else Marker.closed)
+}
+
 // A lane that's removed loses its stairs and its hold.
 fn Plan.with_layout(self, layout: Layout) -> Plan {
+  claim never panics
+
   Plan {
     ..self,
     layout,

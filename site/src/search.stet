@@ -88,8 +88,17 @@ fn Search.consider(edit self, choice: Choice) {
 }
 
 fn Search.layout_with(self, choice: Choice) -> Layout {
+  claim result.size == @plaza.layout.size
+  claim every lane in @plaza.holds { result[lane] == @plaza.layout[lane] }
+
   var layout = @plaza.layout
-  for i, lane in @free_lanes { layout[lane] = choice[i] }
+  for i, lane in @free_lanes {
+    invariant layout.size == @plaza.layout.size
+    invariant every held in @plaza.holds { layout[held] == @plaza.layout[held] }
+
+    layout[lane] = choice[i]
+  }
+
   layout
 }
 

@@ -37,13 +37,15 @@ live baseline_plan = @pinned_plan.with_conditions_of(@trial_plan)
 pub live pinned = Figures(@pinned_plan)
 pub live trial = Figures(@trial_plan)
 
-// What the headline compares the trial with: the pinned lanes, under the trial's traffic and trips.
+// What the headline compares the trial with: the pinned lanes, under the trial's traffic, trips,
+// building and stairs.
 pub live baseline = Figures(@baseline_plan)
 
 // A preview never reaches the pinned figures, and the headline's are always for the whole hour.
 tested claim @pinned.plan == @plans.pinned
 tested claim @pinned.minute == whole_hour and @trial.minute == whole_hour
 tested claim @baseline.plan.layout == @plans.pinned.layout and @baseline.minute == whole_hour
+tested claim @baseline.plan.has_conditions_of(@trial.plan)
 
 pub fn preview(change: Edit?) { @previewed = change }
 

@@ -35,28 +35,30 @@ spec fn door_of(layout: [Marker], access: Access) -> Int {
 }
 
 // The edges at which a collector can come onto the plaza.
-spec fn ways_in(layout: [Marker], access: Access) -> [Int] {
+pub spec fn ways_in(layout: [Marker], access: Access) -> [Int] {
   [door_of(layout, access)] + access.stairs
 }
 
-spec fn open_between(layout: [Marker], one: Int, other: Int) -> [Int] {
-  range_list(min(one, other), max(one, other)).filter(lane => layout[lane] != :closed)
+pub spec fn open_between(layout: [Marker], one: Int, other: Int) -> [Int] {
+  range_list(min(one, other), max(one, other)).filter(lane => layout.get(lane) != :closed)
 }
 
-// Whether the walk is at least as good as one from that edge, by the rules for a tie.
-spec fn Walk.beats(self, layout: [Marker], edge: Int, is_stairs: Bool) -> Bool {
-  live = open_between(layout, edge, @booth).size
-  if @crossed.size != live { return @crossed.size < live }
-  if @length() != (edge - @booth).abs() { return @length() < (edge - @booth).abs() }
-  not @start.is_stairs or (is_stairs and @start.edge <= edge)
+// Whether this way to the booth is at least as good as the one from that edge.
+spec fn Start.beats(self, layout: [Marker], booth: Int, edge: Int, is_stairs: Bool) -> Bool {
+  live_lanes_saved =
+    open_between(layout, edge, booth).size - open_between(layout, @edge, booth).size
+  lanes_saved = (edge - booth).abs() - (@edge - booth).abs()
+  if live_lanes_saved != 0 { return live_lanes_saved > 0 }
+  if lanes_saved != 0 { return lanes_saved > 0 }
+  not @is_stairs or (is_stairs and @edge <= edge)
 }
 
 spec fn Walk.is_best(self, layout: [Marker], access: Access) -> Bool {
   door = door_of(layout, access)
   (if @start.is_stairs { access.stairs.has(@start.edge) } else { @start.edge == door })
     and @crossed == open_between(layout, @start.edge, @booth)
-    and @beats(layout, door, false)
-    and every edge in access.stairs { @beats(layout, edge, true) }
+    and @start.beats(layout, @booth, door, false)
+    and every edge in access.stairs { @start.beats(layout, @booth, edge, true) }
 }
 
 // Whether there's one walk to each cash or card booth, over just the open lanes on the best way.
@@ -74,8 +76,18 @@ spec fn open_before(layout: [Marker], edge: Int) -> Int {
   layout[..edge.clamp(0, layout.size)].count(it => it != :closed)
 }
 
+spec fn entrances(layout: [Marker], access: Access) -> [Int] {
+  ways_in(layout, access).map(it => open_before(layout, it))
+}
+
 spec fn distance_to_nearest(places: [Int], place: Int) -> Int {
-  places.map(it => (it - place).abs()).min() else 0
+  claim result >= 0 and every one in places { result <= (one - place).abs() }
+  claim places.is_empty() or any one in places { result == (one - place).abs() }
+
+  last = places.last() else return 0
+  distance = (last - place).abs()
+  if places.size == 1 { return distance }
+  min(distance, distance_to_nearest(places[..places.size - 1], place))
 }
 
 spec fn crossings_from(places: [Int], layout: [Marker], shift: Shift) -> Int {
@@ -91,22 +103,108 @@ spec fn crossings_from(places: [Int], layout: [Marker], shift: Shift) -> Int {
 pub spec fn total_crossings(layout: [Marker], shift: Shift, access: Access) -> Int {
   claim result >= 0
 
-  crossings_from(ways_in(layout, access).map(it => open_before(layout, it)), layout, shift)
+  crossings_from(entrances(layout, access), layout, shift)
 }
 
 // The total is what it would be if the closed lanes weren't there at all.
-pub proof fn closed_lanes_add_no_crossings(places: [Int], layout: [Marker], shift: Shift) {
+pub proof fn closed_lanes_add_no_crossings(layout: [Marker], shift: Shift, access: Access) {
+  spec open = layout.filter(it => it != :closed)
+  claim total_crossings(layout, shift, access)
+    == crossings_from(entrances(layout, access), open, shift)
+
+  // Stairs go by their lanes' numbers, which removing lanes would change.
+  claim if access.stairs.is_empty() {
+    total_crossings(layout, shift, access) == total_crossings(open, shift, access)
+  }
+
+  closed_lanes_have_no_width(entrances(layout, access), layout, shift)
+  prove if access.stairs.is_empty() {
+    identical(entrances(open, access), entrances(layout, access))
+  }
+}
+
+proof fn closed_lanes_have_no_width(places: [Int], layout: [Marker], shift: Shift) {
   claim crossings_from(places, layout, shift)
     == crossings_from(places, layout.filter(it => it != :closed), shift)
 
   if layout.size > 0 {
-    closed_lanes_add_no_crossings(places, layout[..layout.size - 1], shift)
+    closed_lanes_have_no_width(places, layout[..layout.size - 1], shift)
   }
 }
 
+proof fn open_lanes_are_the_distance(layout: [Marker], one: Int, other: Int) {
+  require 0 <= one <= layout.size, 0 <= other <= layout.size
+  decreases (one - other).abs()
+  claim open_between(layout, one, other).size
+    == open_before(layout, max(one, other)) - open_before(layout, min(one, other))
+
+  if one != other {
+    open_lanes_are_the_distance(layout, min(one, other), max(one, other) - 1)
+  }
+}
+
+proof fn best_walk_is_from_the_nearest(walk: Walk, layout: [Marker], access: Access) {
+  require 0 <= walk.booth < layout.size, walk.is_best(layout, access)
+  require every edge in access.stairs { 0 <= edge <= layout.size }
+  claim walk.crossed.size
+    == distance_to_nearest(entrances(layout, access), open_before(layout, walk.booth))
+
+  prove every edge in ways_in(layout, access) {
+    open_between(layout, edge, walk.booth).size
+      == (open_before(layout, edge) - open_before(layout, walk.booth)).abs()
+  } by {
+    open_lanes_are_the_distance(layout, edge, walk.booth)
+  }
+
+  prove every edge in ways_in(layout, access) {
+    walk.crossed.size <= open_between(layout, edge, walk.booth).size
+  }
+
+  prove ways_in(layout, access).has(walk.start.edge)
+  prove entrances(layout, access).has(open_before(layout, walk.start.edge))
+}
+
+proof fn more_entrances_are_no_worse(fewer: [Int], more: [Int], layout: [Marker], shift: Shift) {
+  require not fewer.is_empty(), every place in fewer { more.has(place) }
+  claim crossings_from(more, layout, shift) <= crossings_from(fewer, layout, shift)
+
+  if layout.size > 0 {
+    others = layout[..layout.size - 1]
+    more_entrances_are_no_worse(fewer, more, others, shift)
+    place = others.count(it => it != :closed)
+    prove distance_to_nearest(more, place) <= distance_to_nearest(fewer, place)
+  }
+}
+
+pub proof fn stairs_add_no_crossings(
+  layout: [Marker],
+  shift: Shift,
+  before: Access,
+  after: Access,
+) {
+  require before.building == after.building, every lane in before.stairs { after.stairs.has(lane) }
+  claim total_crossings(layout, shift, after) <= total_crossings(layout, shift, before)
+
+  prove every edge in ways_in(layout, before) { ways_in(layout, after).has(edge) }
+
+  more_entrances_are_no_worse(entrances(layout, before), entrances(layout, after), layout, shift)
+}
+
 fn live_lanes(layout: [Marker], start: Start, booth: Int) -> List<Int> {
+  require 0 <= start.edge <= layout.size, 0 <= booth < layout.size
+  spec left = min(start.edge, booth)
+  spec right = max(start.edge, booth)
+  claim result == open_between(layout, start.edge, booth)
+  claim result.size == layout[left..right].count(it => it != :closed)
+  claim every lane in result { left <= lane < right and layout[lane] != :closed }
+  claim every i in 1..result.size { result[i - 1] < result[i] }
+
   var lanes = List<Int>()
   for lane in min(start.edge, booth)..max(start.edge, booth) {
+    invariant lanes == open_between(layout, left, lane)
+    invariant lanes.size == layout[left..lane].count(it => it != :closed)
+    invariant every earlier in lanes { left <= earlier < lane and layout[earlier] != :closed }
+
     if layout[lane] != :closed { lanes.push(lane) }
   }
 
@@ -126,16 +224,36 @@ pub fn nearest_first(layout: [Marker], access: Access) -> List<Int> {
   )
 }
 
-fn best_start(layout: [Marker], access: Access, booth: Int) -> Start {
+fn best_walk(layout: [Marker], access: Access, booth: Int, trips: Int) -> Walk {
+  require 0 <= booth < layout.size, access.stairs.all(it => 0 <= it < layout.size)
+  claim result.booth == booth and result.trips == trips and result.is_best(layout, access)
+  claim 0 <= result.start.edge <= layout.size
+  claim result.crossed.size == layout[result.left()..result.right()].count(it => it != :closed)
+  claim every lane in result.crossed {
+    result.left() <= lane < result.right() and layout[lane] != :closed
+  }
+
+  claim every i in 1..result.crossed.size { result.crossed[i - 1] < result.crossed[i] }
+
   var best = building_start(layout, access)
-  for edge in access.stairs {
+  for i, edge in access.stairs {
+    invariant if best.is_stairs {
+      access.stairs[..i].has(best.edge)
+    } else {
+      best.edge == door_of(layout, access)
+    }
+
+    invariant best.beats(layout, booth, door_of(layout, access), false)
+    invariant every other in access.stairs[..i] { best.beats(layout, booth, other, true) }
+
     stairs = Start { edge, is_stairs: true }
 
     // Stairs are in order, so a tie stays with the building, or else with those further left.
+    prove every other in access.stairs[..i] { other < edge }
     if effort(layout, stairs, booth) < effort(layout, best, booth) { best = stairs }
   }
 
-  best
+  Walk { booth, start: best, crossed: live_lanes(layout, best, booth), trips }
 }
 
 // The live lanes on the way, and then all the lanes.
@@ -172,10 +290,20 @@ pub fn to_booths(layout: [Marker], shift: Shift, access: Access) -> List<Walk> {
 
   var walks = List<Walk>()
   for booth, marker in layout {
+    invariant every walk in walks {
+      0 <= walk.start.edge <= layout.size and 0 <= walk.booth < booth
+    }
+
+    invariant walks.map(it => it.booth)
+      == range_list(0, booth).filter(it => layout[it] is :cash | :card)
+    invariant walks.sum(it => 2 * it.trips * it.crossed.size)
+      == crossings_from(entrances(layout, access), layout[..booth], shift)
+
     if marker.is_staffed {
-      start = best_start(layout, access, booth)
       trips = shift.breaks + (if marker == :cash { shift.cash_drops } else { 0 })
-      walks.push(Walk { booth, start, crossed: live_lanes(layout, start, booth), trips })
+      walk = best_walk(layout, access, booth, trips)
+      proof best_walk_is_from_the_nearest(walk, layout, access)
+      walks.push(walk)
     }
   }
 
@@ -195,6 +323,14 @@ pub fn riskiest(walks: [Walk]) -> Walk? {
   }
 
   claim if result is some(worst) { worst.trips > 0 and not worst.crossed.is_empty() }
+  claim if result is some(worst) {
+    every other in walks {
+      if other.crossings() == worst.crossings() {
+        other.length() < worst.length()
+          or (other.length() == worst.length() and other.booth <= worst.booth)
+      }
+    }
+  }
 
   worst = try walks.max_by(it => (it.crossings(), it.length(), it.booth))
   if worst.crossings() > 0 { worst } else { none }
