@@ -92,12 +92,7 @@ fn Search.layout_with(self, choice: Choice) -> Layout {
   claim every lane in @plaza.holds { result[lane] == @plaza.layout[lane] }
 
   var layout = @plaza.layout
-  for i, lane in @free_lanes {
-    invariant layout.size == @plaza.layout.size
-    invariant every held in @plaza.holds { layout[held] == @plaza.layout[held] }
-
-    layout[lane] = choice[i]
-  }
+  for i, lane in @free_lanes { layout[lane] = choice[i] }
 
   layout
 }

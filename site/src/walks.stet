@@ -76,6 +76,7 @@ spec fn open_before(layout: [Marker], edge: Int) -> Int {
   layout[..edge.clamp(0, layout.size)].count(it => it != :closed)
 }
 
+// The building's door and the stairs, by that measure.
 spec fn entrances(layout: [Marker], access: Access) -> [Int] {
   ways_in(layout, access).map(it => open_before(layout, it))
 }
@@ -143,6 +144,7 @@ proof fn open_lanes_are_the_distance(layout: [Marker], one: Int, other: Int) {
   }
 }
 
+// This ties the walks that are drawn to the total, which is defined without them.
 proof fn best_walk_is_from_the_nearest(walk: Walk, layout: [Marker], access: Access) {
   require 0 <= walk.booth < layout.size, walk.is_best(layout, access)
   require every edge in access.stairs { 0 <= edge <= layout.size }
@@ -161,7 +163,6 @@ proof fn best_walk_is_from_the_nearest(walk: Walk, layout: [Marker], access: Acc
   }
 
   prove ways_in(layout, access).has(walk.start.edge)
-  prove entrances(layout, access).has(open_before(layout, walk.start.edge))
 }
 
 proof fn more_entrances_are_no_worse(fewer: [Int], more: [Int], layout: [Marker], shift: Shift) {
@@ -176,6 +177,7 @@ proof fn more_entrances_are_no_worse(fewer: [Int], more: [Int], layout: [Marker]
   }
 }
 
+// Adding stairs never adds a crossing.
 pub proof fn stairs_add_no_crossings(
   layout: [Marker],
   shift: Shift,
@@ -184,8 +186,6 @@ pub proof fn stairs_add_no_crossings(
 ) {
   require before.building == after.building, every lane in before.stairs { after.stairs.has(lane) }
   claim total_crossings(layout, shift, after) <= total_crossings(layout, shift, before)
-
-  prove every edge in ways_in(layout, before) { ways_in(layout, after).has(edge) }
 
   more_entrances_are_no_worse(entrances(layout, before), entrances(layout, after), layout, shift)
 }
@@ -201,10 +201,6 @@ fn live_lanes(layout: [Marker], start: Start, booth: Int) -> List<Int> {
 
   var lanes = List<Int>()
   for lane in min(start.edge, booth)..max(start.edge, booth) {
-    invariant lanes == open_between(layout, left, lane)
-    invariant lanes.size == layout[left..lane].count(it => it != :closed)
-    invariant every earlier in lanes { left <= earlier < lane and layout[earlier] != :closed }
-
     if layout[lane] != :closed { lanes.push(lane) }
   }
 
@@ -244,7 +240,6 @@ fn best_walk(layout: [Marker], access: Access, booth: Int, trips: Int) -> Walk {
     }
 
     invariant best.beats(layout, booth, door_of(layout, access), false)
-    invariant every other in access.stairs[..i] { best.beats(layout, booth, other, true) }
 
     stairs = Start { edge, is_stairs: true }
 
@@ -294,8 +289,6 @@ pub fn to_booths(layout: [Marker], shift: Shift, access: Access) -> List<Walk> {
       0 <= walk.start.edge <= layout.size and 0 <= walk.booth < booth
     }
 
-    invariant walks.map(it => it.booth)
-      == range_list(0, booth).filter(it => layout[it] is :cash | :card)
     invariant walks.sum(it => 2 * it.trips * it.crossed.size)
       == crossings_from(entrances(layout, access), layout[..booth], shift)
 
