@@ -120,6 +120,15 @@ pub fn Score.new(flow: Flow, all_walks: [Walk]) -> Score {
   }
 }
 
+// The average wait, in whole seconds, of the drivers who pay this way. It's none if nobody does,
+// and for every payment if anyone is stranded, since that would flatter the plan as its average
+// would.
+pub fn Figures.wait_to_pay(self, payment: Payment) -> Int? {
+  payers = @flow.paying(payment)
+  if payers.drivers == 0 or @flow.stranded > 0 { return none }
+  payers.average_wait()
+}
+
 // The payments that someone brings and no lane takes.
 pub fn Figures.refused_payments(self) -> List<Payment> {
   // The note that names these accounts for all who are stranded.

@@ -1,6 +1,6 @@
 // Sends vehicles through the plaza one at a time, and counts where each has got to.
 import ./plan { Marker, takes }
-import ./traffic { Vehicle, road_lanes }
+import ./traffic { Payment, Vehicle, road_lanes }
 import ./visits { Visit }
 
 // A driver only cuts across the plaza if that saves this much waiting for each lane that she cuts.
@@ -16,8 +16,12 @@ pub data Queue {
   clear_at_ms: Int = 0,
 }
 
-// `stranded` counts the vehicles that found no lane to take their payment.
-pub data Flow { queues: List<Queue>, stranded: Int }
+// The drivers who pay one way, whichever lanes they join.
+pub data Payers { drivers: Int = 0, total_wait_ms: Int = 0 }
+
+// `payers` is in the order of `Payment.all`. It leaves out the `stranded`, who found no lane to
+// take their payment.
+pub data Flow { queues: List<Queue>, payers: List<Payers>, stranded: Int }
 
 spec fn Queue.counts(self, line: [Visit], count_at_ms: Int) -> Bool {
   @served == line.count(it => it.ends_ms() <= count_at_ms)
@@ -48,6 +52,7 @@ pub fn run(layout: [Marker], vehicles: [Vehicle], count_at_ms: Int) -> Flow {
 
   spec var made: [Visit] = []
   var queues = List.filled(layout.size, Queue {})
+  var payers = List.filled(Payment.all.size, Payers {})
   var stranded = 0
   for arrived, vehicle in vehicles {
     invariant queues.sum(it => it.served) + queues.sum(it => it.queued) + stranded == arrived
@@ -61,13 +66,14 @@ pub fn run(layout: [Marker], vehicles: [Vehicle], count_at_ms: Int) -> Flow {
     match choose_lane(layout, queues, vehicle, proof_only(made)) {
       some(lane) => {
         spec made = made + [visits.next_in(made, vehicle, lane)]
+        payers[Int(vehicle.payment)].add(queues[lane].wait_for(vehicle))
         queues[lane].join(vehicle, count_at_ms)
       }
       none => stranded += 1
     }
   }
 
-  Flow { queues, stranded }
+  Flow { queues, payers, stranded }
 }
 
 // A tie goes to the lane with the lower number.
@@ -127,6 +133,11 @@ fn Queue.join(edit self, vehicle: Vehicle, count_at_ms: Int) {
   if @clear_at_ms <= count_at_ms { @served += 1 } else { @queued += 1 }
 }
 
+fn Payers.add(edit self, wait_ms: Int) {
+  @drivers += 1
+  @total_wait_ms += wait_ms
+}
+
 pub fn Queue.longest_wait(self) -> Int {
   claim if @longest_wait_ms >= 0 { -500 <= @longest_wait_ms - result * 1000 < 500 }
 
@@ -142,8 +153,15 @@ pub fn Flow.average_wait(self) -> Int {
   spec total_ms = @queues.sum(it => it.total_wait_ms)
   claim if joined >= 0 and total_ms >= 0 { visits.is_average(result, total_ms, joined) }
 
-  count = @served() + @queued()
-  if count == 0 { 0 } else { (@queues.sum(it => it.total_wait_ms) / count + 500) / 1000 }
+  average_seconds(@queues.sum(it => it.total_wait_ms), @served() + @queued())
+}
+
+pub fn Flow.paying(self, payment: Payment) -> Payers { @payers[Int(payment)] }
+
+pub fn Payers.average_wait(self) -> Int { average_seconds(@total_wait_ms, @drivers) }
+
+fn average_seconds(total_ms: Int, count: Int) -> Int {
+  if count == 0 { 0 } else { (total_ms / count + 500) / 1000 }
 }
 
 // The lane in which someone waits longest, or none if nobody waits at all.
