@@ -1,6 +1,7 @@
 import test_tabs { BrowserTab, css, open_tab }
 import ./helpers {
-  enter_in, equal_terms, pinned_lanes, sample_pinned, sample_trial, set_lane, text_of, trial_lanes,
+  enter_in, equal_terms, no_waits, pinned_lanes, pinned_waits, sample_pinned, sample_pinned_waits,
+  sample_trial, set_lane, text_of, trial_lanes, trial_waits,
 }
 import ./settings { Setting }
 
@@ -95,6 +96,15 @@ test "while a slider moves, the headline gives its number to both plans' lanes" 
   expect text_of(tab, "#pinned") == before
 }
 
+test "the trial's wait for each payment follows a slider before it's let go" {
+  tab = open_tab("/")
+  tab.hover("Vehicles slider")
+  tab.pointer_down()
+  tab.point_at("Vehicles slider", 0.0, 14.0)
+  expect tab.value("Vehicles") == "0" and tab.is_disabled("Undo")
+  expect trial_waits(tab) == no_waits and pinned_waits(tab) == sample_pinned_waits
+}
+
 test "after a slider is interrupted, what shows is what gets pinned" {
   tab = open_tab("/")
   tab.finger_down("Vehicles slider", 48.0, 14.0)
@@ -142,12 +152,13 @@ test "while a number is being typed, Ctrl+Z leaves the plans alone" {
 
 test "too few collectors leave the trial short, and change nothing else" {
   tab = open_tab("/")
-  before = text_of(tab, ".lead, .totals")
+  before = text_of(tab, ".lead, .totals, .payment-waits")
   enter_in(tab, "Collectors", "4")
   expect text_of(tab, "#trial .crew") == "Needs 5 collectors, with 4 on duty. 1 short."
   expect text_of(tab, "#pinned .crew") == "Needs 6 collectors, with 10 on duty."
   expect text_of(tab, ".crew .spot") == "1 short."
-  expect text_of(tab, ".lead, .totals") == before and not tab.is_visible("Give it the trial’s")
+  expect text_of(tab, ".lead, .totals, .payment-waits") == before
+    and not tab.is_visible("Give it the trial’s")
 
   enter_in(tab, "Collectors", each("11", "-1"))
   expect tab.is_visible("Collectors must be from 0 to 10.") and tab.value("Collectors") == "4"

@@ -1,5 +1,8 @@
 import test_tabs { BrowserTab, css, open_tab, role, wait }
-import ./helpers { enter_in, pinned_lanes, sample_pinned, sample_trial, text_of, trial_lanes }
+import ./helpers {
+  enter_in, pinned_lanes, pinned_waits, sample_pinned, sample_pinned_waits, sample_trial,
+  sample_trial_waits, set_lane, text_of, trial_lanes, trial_waits,
+}
 
 with test_tabs
 
@@ -176,4 +179,26 @@ test "markers land on the right lanes when the building has moved the road" {
   tab.drag("Lane 1: Cash", "Lane 8: Tag")
   tab.drag("Closed marker", "Lane 2: Cash")
   expect trial_lanes(tab) == "Tag Closed Card Closed Cash Card Tag Cash"
+}
+
+fn expect_waits(tab: BrowserTab, by_payment: Str, average: Str) {
+  expect trial_waits(tab) == by_payment and pinned_waits(tab) == sample_pinned_waits
+  expect text_of(tab, "#trial .totals div:first-child dd") == average
+}
+
+test "the trial's wait for each payment follows a marker before it's dropped" {
+  tab = open_tab("/")
+  tab.hover("Cash marker")
+  tab.pointer_down()
+  tab.hover(css("#lane-4"))
+  expect tab.is_disabled("Undo")
+  expect_waits(tab, "Cash 28 sec · Card 9 sec · Tag 9 sec", "13 sec")
+
+  tab.pointer_up()
+  set_lane(tab, 4, "Card")
+  expect_waits(tab, "Cash 1 min 40 sec · Card 6 sec · Tag 9 sec", "29 sec")
+
+  tab.click("Undo")
+  tab.click("Undo")
+  expect_waits(tab, sample_trial_waits, "56 sec")
 }

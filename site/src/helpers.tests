@@ -4,7 +4,11 @@ pub const sample_pinned = "Card Tag Cash Cash Tag Cash Card Card"
 pub const sample_trial = "Cash Cash Card Closed Cash Card Tag Tag"
 pub const cashless = "Card Card Card Closed Card Card Tag Tag"
 
+pub const sample_pinned_waits = "Cash 2 min 3 sec · Card 8 sec · Tag 2 sec"
+pub const sample_trial_waits = "Cash 2 min 22 sec · Card 1 min 13 sec · Tag 9 sec"
+
 pub const no_wait = "— Not all can pay"
+pub const no_waits = "Cash — · Card — · Tag —"
 pub const equal_terms = "The headline uses the trial’s traffic and trips for both plans."
 
 // The text of everything that matches, with spaces between.
@@ -12,6 +16,9 @@ pub fn text_of(tab: BrowserTab, selector: Str) -> Text { tab.texts(css(selector)
 
 pub fn pinned_lanes(tab: BrowserTab) -> Text { text_of(tab, "#pinned .token") }
 pub fn trial_lanes(tab: BrowserTab) -> Text { text_of(tab, "#trial .token") }
+
+pub fn pinned_waits(tab: BrowserTab) -> Text { text_of(tab, "#pinned .payment-waits") }
+pub fn trial_waits(tab: BrowserTab) -> Text { text_of(tab, "#trial .payment-waits") }
 
 // The line beside the headline, given what the pinned lanes would do.
 pub fn caution(outcome: Str) -> Text {

@@ -20,6 +20,12 @@ pub view Method() {
       "{reluctance_ms / 1000} seconds. The average includes the whole wait of those still queued."
     </p>
     <p>
+      <strong>"The waits. "</strong>
+      "The line under each plan’s totals splits its average wait for the whole hour by how drivers "
+      "pay, so one who uses a card at a cash booth counts under Card. A dash means that nobody pays "
+      "that way. If any driver has no lane, the plan has no average, and all three are dashes."
+    </p>
+    <p>
       <strong>"The walks. "</strong>
       "Every collector walks to the building and back for each break, and those in cash booths for "
       "each cash drop too. She takes the way with the fewest live lanes, which may be by the tunnel. "

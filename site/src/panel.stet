@@ -7,7 +7,7 @@ import ./plan { Access, Shift, collectors_needed }
 import ./plaza { Plaza }
 import ./queues { Flow }
 import ./replay
-import ./traffic { Mix }
+import ./traffic { Mix, Payment }
 import ./wording { counted, duration, listed }
 
 // `markers` is laid over the drawing.
@@ -26,6 +26,7 @@ pub view Panel(title: Str, figures: Figures, buttons: view(), markers: view(), .
       buttons()
     </header>
     <Totals score={figures.score()}/>
+    <PaymentWaits figures={figures}/>
     <div class="drawing">
       <Plaza road={@road} layout={figures.plan.layout} flow={@shown.flow}>
         <Footpaths road={@road} access={figures.plan.access} all_walks={figures.walks}/>
@@ -56,6 +57,15 @@ view Totals(score: Score) {
     </div>
     <div><dt>"Live-lane crossings a shift"</dt><dd>{score.crossings.with_commas()}</dd></div>
   </dl>
+}
+
+view PaymentWaits(figures: Figures) {
+  <p class="payment-waits">
+    for i, payment in Payment.all key i {
+      if i > 0 { " · " }
+      <span>"{payment.label} "<b>{figures.wait_to_pay(payment).map(duration) else "—"}</b></span>
+    }
+  </p>
 }
 
 view Tally(arrived: Int, flow: Flow) {

@@ -1,5 +1,8 @@
-import test_tabs { BoundingBox, css, open_tab }
-import ./helpers { cashless, enter_in, no_wait, overload_one_booth, set_lane, set_lanes, text_of }
+import test_tabs { BoundingBox, BrowserTab, css, open_tab }
+import ./helpers {
+  cashless, enter_in, no_wait, no_waits, overload_one_booth, pinned_waits, sample_pinned_waits,
+  sample_trial_waits, set_lane, set_lanes, text_of, toggle_stairs, trial_waits,
+}
 
 with test_tabs
 
@@ -79,6 +82,7 @@ test "a plan with no lane for cash has no average wait, in either panel" {
   expect text_of(tab, "h1")
     == "The trial plan leaves 690 drivers with no lane that takes their payment"
   expect tab.texts(css("#trial .totals dd")) == [no_wait, "60"]
+  expect trial_waits(tab) == no_waits and pinned_waits(tab) == sample_pinned_waits
   expect text_of(tab, "#trial .tally")
     == "3,000 arrived = 2,304 served + 6 queued + 690 with no lane"
 
@@ -87,6 +91,7 @@ test "a plan with no lane for cash has no average wait, in either panel" {
   expect text_of(tab, "h1")
     == "Drivers wait 9 sec on average, and collectors cross a live lane 60 times a shift"
   expect tab.texts(css(".totals dd")) == [no_wait, "60", "9 sec", "60"]
+  expect pinned_waits(tab) == no_waits and trial_waits(tab) != no_waits
 }
 
 test "with every lane closed there's no average wait, even before anyone has come" {
@@ -112,9 +117,11 @@ test "a wait is shown just when the hour's only driver can pay, wherever the rep
     tab.click("Pin this plan")
     can_pay = marker == payment or (marker == "Cash" and payment == "Card")
     expected = if can_pay { "0 sec" } else { no_wait }
+    waits = no_waits.replace("{payment} —", if can_pay { "{payment} 0 sec" } else { "{payment} —" })
     for minute in ["0", "30", "60"] {
       tab.type("Minute of the hour", minute)
       expect text_of(tab, ".totals div:first-child dd") == "{expected} {expected}"
+      expect pinned_waits(tab) == waits and trial_waits(tab) == waits
       expect tab.has_text(css(".lead"), " sec") == can_pay
     }
   }
@@ -167,4 +174,51 @@ test "the note says that nobody crosses just when no booth is beyond an open lan
       expect (tab.count(css("#trial .crossing")) == 0) == is_safe
     }
   }
+}
+
+fn expect_sample_waits(tab: BrowserTab) {
+  expect pinned_waits(tab) == sample_pinned_waits and trial_waits(tab) == sample_trial_waits
+  expect tab.texts(css(".totals div:first-child dd")) == ["32 sec", "56 sec"]
+}
+
+test "each payment's wait is the same in the replay, with another way in, and in print" {
+  tab = open_tab("/")
+  expect_sample_waits(tab)
+  tab.type("Minute of the hour", "20")
+  expect_sample_waits(tab)
+  tab.click("Building on the right")
+  toggle_stairs(tab, [3])
+  expect_sample_waits(tab)
+  tab.set_printing(true)
+  expect_sample_waits(tab)
+  expect tab.is_visible("The waits.")
+}
+
+test "each panel's waits are for its own traffic" {
+  tab = open_tab("/")
+  enter_in(tab, "Vehicles", "2400")
+  lighter = "Cash 33 sec · Card 7 sec · Tag 7 sec"
+  expect pinned_waits(tab) == sample_pinned_waits and trial_waits(tab) == lighter
+
+  tab.click("Give it the trial’s")
+  if each(false, true) { tab.reload() }
+  expect pinned_waits(tab) == "Cash 29 sec · Card 8 sec · Tag 1 sec" and trial_waits(tab) == lighter
+}
+
+test "cards at a cash booth count under Card" {
+  tab = open_tab("/")
+  enter_in(tab, "Vehicles", "400")
+  enter_in(tab, "Card %", "100")
+  enter_in(tab, "Lanes", "4")
+  set_lanes(tab, "Tag Closed Cash Closed")
+  expect trial_waits(tab) == "Cash — · Card 3 min 20 sec · Tag —"
+}
+
+test "a payment that nobody brings has a dash, whatever its share" {
+  tab = open_tab("/")
+  enter_in(tab, "Vehicles", "2")
+  expect trial_waits(tab) == "Cash — · Card 0 sec · Tag 0 sec"
+  enter_in(tab, "Vehicles", "0")
+  expect trial_waits(tab) == no_waits
+    and text_of(tab, "#trial .totals div:first-child dd") == "0 sec"
 }

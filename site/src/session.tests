@@ -12,7 +12,7 @@ import ./plan {
   CollectorCount, LaneCount, Marker, Plan, Side, TripCount, max_collectors, max_lanes, max_trips,
   min_lanes,
 }
-import ./traffic { Mix, VehicleCount, max_vehicles }
+import ./traffic { Mix, Payment, VehicleCount, max_vehicles }
 import ./wording { counted, duration }
 
 with test_tabs
@@ -134,6 +134,12 @@ fn expect_panel(tab: BrowserTab, id: Str, expected: Plan) {
   expect text_of(tab, "#{id} .token") == expected.layout.map(it => it.label).join(" ")
   average = if flow.stranded == 0 { duration(score.wait) } else { no_wait }
   expect text_of(tab, "#{id} .totals dd") == "{average} {score.crossings.with_commas()}"
+  waits = Payment.all.map(payment => {
+    has_wait = flow.stranded == 0 and expected.traffic.paying(payment) > 0
+    "{payment.label} {if has_wait { duration(flow.paying(payment).average_wait()) } else { "—" }}"
+  })
+
+  expect text_of(tab, "#{id} .payment-waits") == waits.join(" · ")
   expect text_of(tab, "#{id} .served, #{id} .queued")
     == flow.queues.map(it => "{it.served.with_commas()} {it.queued.with_commas()}").join(" ")
   tally: List<Int> = [expected.traffic.vehicles, flow.served(), flow.queued(), flow.stranded]
