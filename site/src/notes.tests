@@ -1,12 +1,13 @@
 import test_tabs { BrowserTab, css, open_tab }
-import ./helpers { enter_in, set_lane, set_lanes, text_of }
+import ./helpers { enter_in, set_lane, set_lanes, text_of, trial_waits }
 
 with test_tabs
 
 fn expect_below_totals(tab: BrowserTab, panel: Str) {
   totals = tab.bounding_box(css("#{panel} .totals"))
+  waits = tab.bounding_box(css("#{panel} .payment-waits"))
   for note in tab.bounding_boxes(css("#{panel} .note")) {
-    expect note.y >= totals.y + totals.height
+    expect note.y >= totals.y + totals.height and note.y >= waits.y + waits.height
   }
 }
 
@@ -49,5 +50,55 @@ test "the longest notes are below the totals, on either side of the road and at 
     expect tab.count(css("#trial .beside")) == 2
     expect_clear_at_every_width(tab)
     set_lane(tab, lane, "Closed")
+  }
+}
+
+fn drawing_offset(tab: BrowserTab, panel: Str) -> F64 {
+  tab.bounding_box(css("#{panel} .drawing")).y - tab.bounding_box(css("#{panel} h2")).y
+}
+
+// The pinned panel has to be the sample still, so that it shows where a drawing begins.
+fn expect_waits_to_fit(tab: BrowserTab) {
+  line = tab.bounding_box(css("#trial .payment-waits"))
+  panel = tab.bounding_box(css("#trial"))
+  parts = tab.bounding_boxes(css("#trial .payment-waits span"))
+  expect parts.size == 3
+  for part in parts {
+    expect panel.x <= part.x and part.x + part.width <= panel.x + panel.width
+    expect line.y <= part.y and part.y + part.height <= line.y + line.height
+  }
+
+  expect_below_totals(tab, "trial")
+  expect drawing_offset(tab, "trial") == drawing_offset(tab, "pinned")
+}
+
+test "waits of hours can be read, clear the notes and leave the drawing where it was" {
+  set_time_limit(120s)
+  tab = open_tab("/")
+  tab.resize(each(320, 768, 1440), 800)
+  before = drawing_offset(tab, "trial")
+  enter_in(tab, "Vehicles", "6000")
+  enter_in(tab, "Lanes", "4")
+  set_lanes(tab, "Cash Closed Closed Tag")
+  expect trial_waits(tab) == "Cash 4 hr 43 min · Card 4 hr 45 min · Tag 46 min 30 sec"
+  expect text_of(tab, "#trial .totals div:first-child dd") == "2 hr 43 min"
+  expect_waits_to_fit(tab)
+  expect drawing_offset(tab, "trial") == before
+}
+
+test "neither the longest line of waits nor three dashes moves the drawing, at any width" {
+  set_time_limit(120s)
+  tab = open_tab("/")
+  enter_in(tab, "Vehicles", "6000")
+  set_lane(tab, 8, "Closed")
+
+  // No wait is written any longer than these.
+  expect trial_waits(tab) == "Cash 33 min 13 sec · Card 32 min 16 sec · Tag 46 min 30 sec"
+  if each(false, true) { set_lane(tab, 7, "Closed") }
+
+  // At 448, a panel is just wide enough to stop keeping room for the line to wrap.
+  for width in widths[..] + [447, 448] {
+    tab.resize(width, 800)
+    expect_waits_to_fit(tab)
   }
 }
