@@ -19,6 +19,9 @@ pub type Figures {
 }
   claim if @minute == whole_hour { are_totals_of(@plan, @flow, @walks) }
   claim if @minute == whole_hour { counts.fit_traffic(@flow, @plan.layout, @plan.traffic) }
+  claim if @minute == whole_hour {
+    @flow.counts_payers(visits.of(@plan.layout, @plan.traffic.arrivals()))
+  }
 
 // What two plans are compared by. `wait` is the average in seconds, and `crossings` is for a shift.
 pub data Score { wait: Int, crossings: Int, stranded: Int }
@@ -124,9 +127,37 @@ pub fn Score.new(flow: Flow, all_walks: [Walk]) -> Score {
 // and for every payment if anyone is stranded, since that would flatter the plan as its average
 // would.
 pub fn Figures.wait_to_pay(self, payment: Payment) -> Int? {
+  spec vehicles = @plan.traffic.arrivals()
+  spec theirs = visits.paid_by(visits.of(@plan.layout, vehicles), payment)
+  spec brought = @plan.traffic.paying(payment)
+  claim if @minute == whole_hour {
+    (result is none)
+      == (brought == 0 or vehicles.any(it => not visits.has_a_lane(@plan.layout, it)))
+  }
+
+  // A wait that's given leaves out nobody who brings the payment.
+  claim if @minute == whole_hour and result is some(seconds) {
+    theirs.size == brought and visits.is_average(seconds, theirs.sum(it => it.wait_ms()), brought)
+  }
+
+  proof visits.include_all_who_pay(@plan.layout, vehicles, payment)
+  prove theirs.sum(it => it.wait_ms()) >= 0
   payers = @flow.paying(payment)
   if payers.drivers == 0 or @flow.stranded > 0 { return none }
   payers.average_wait()
+}
+
+// Before rounding, the payments' waits make up exactly the plan's average: between them they have
+// the same drivers, and the same waiting, as the lanes do.
+pub proof fn payments_make_up_the_average(figures: Figures) {
+  require figures.minute == whole_hour
+
+  spec flow = figures.flow
+  claim Payment.all.sum(it => flow.paying(it).drivers) == flow.served() + flow.queued()
+  claim Payment.all.sum(it => flow.paying(it).total_wait_ms)
+    == flow.queues.sum(it => it.total_wait_ms)
+
+  visits.split_by_payment(visits.of(figures.plan.layout, figures.plan.traffic.arrivals()))
 }
 
 // The payments that someone brings and no lane takes.

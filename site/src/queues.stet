@@ -39,6 +39,16 @@ pub spec fn Flow.counts(self, made: [Visit], count_at_ms: Int) -> Bool {
     and every lane, queue in @queues { queue.counts(visits.in_lane(made, lane), count_at_ms) }
 }
 
+spec fn Payers.counts(self, theirs: [Visit]) -> Bool {
+  @drivers == theirs.size and @total_wait_ms == theirs.sum(it => it.wait_ms())
+}
+
+// Whether each payment has the figures for just its own visits.
+pub spec fn Flow.counts_payers(self, made: [Visit]) -> Bool {
+  @payers.size == Payment.all.size
+    and every payment: Payment { @payers[Int(payment)].counts(visits.paid_by(made, payment)) }
+}
+
 // Counts the vehicles as they stand at `count_at_ms`.
 pub fn run(layout: [Marker], vehicles: [Vehicle], count_at_ms: Int) -> Flow {
   claim result.queues.size == layout.size
@@ -49,6 +59,7 @@ pub fn run(layout: [Marker], vehicles: [Vehicle], count_at_ms: Int) -> Flow {
   }
 
   claim result.counts(visits.of(layout, vehicles), count_at_ms)
+  claim result.counts_payers(visits.of(layout, vehicles))
 
   spec var made: [Visit] = []
   var queues = List.filled(layout.size, Queue {})
@@ -62,6 +73,7 @@ pub fn run(layout: [Marker], vehicles: [Vehicle], count_at_ms: Int) -> Flow {
     invariant queues.sum(it => it.total_wait_ms) == made.sum(it => it.wait_ms())
     invariant every lane, queue in queues { queue.clear_at_ms == visits.free_at_ms(made, lane) }
     invariant every lane, queue in queues { queue.counts(visits.in_lane(made, lane), count_at_ms) }
+    invariant every payment: Payment { payers[Int(payment)].counts(visits.paid_by(made, payment)) }
 
     match choose_lane(layout, queues, vehicle, proof_only(made)) {
       some(lane) => {
@@ -161,6 +173,8 @@ pub fn Flow.paying(self, payment: Payment) -> Payers { @payers[Int(payment)] }
 pub fn Payers.average_wait(self) -> Int { average_seconds(@total_wait_ms, @drivers) }
 
 fn average_seconds(total_ms: Int, count: Int) -> Int {
+  claim if count >= 0 and total_ms >= 0 { visits.is_average(result, total_ms, count) }
+
   if count == 0 { 0 } else { (total_ms / count + 500) / 1000 }
 }
 

@@ -1,7 +1,7 @@
 // What happens to each vehicle, as the page's small print tells it. Only proofs read this file.
 // `queues` keeps running totals instead, and is proved to agree, so the two share no arithmetic.
 import ./plan { Marker, takes }
-import ./traffic { Vehicle }
+import ./traffic { Payment, Vehicle }
 
 // One vehicle's turn at a booth, which it reaches at `starts_ms`.
 pub spec data Visit { vehicle: Vehicle, lane: Int, starts_ms: Int }
@@ -14,6 +14,10 @@ pub spec fn has_a_lane(layout: [Marker], vehicle: Vehicle) -> Bool {
 }
 
 pub spec fn in_lane(visits: [Visit], lane: Int) -> [Visit] { visits.filter(it => it.lane == lane) }
+
+pub spec fn paid_by(visits: [Visit], payment: Payment) -> [Visit] {
+  visits.filter(it => it.vehicle.payment == payment)
+}
 
 pub spec fn free_at_ms(visits: [Visit], lane: Int) -> Int {
   last = in_lane(visits, lane).last() else return 0
@@ -84,6 +88,26 @@ pub spec fn of(layout: [Marker], vehicles: [Vehicle]) -> [Visit] {
   earlier = of(layout, vehicles[..vehicles.size - 1])
   lane = best_lane(layout, earlier, vehicle) else return earlier
   earlier + [next_in(earlier, vehicle, lane)]
+}
+
+// If everyone has a lane, all who bring a payment make a visit.
+pub proof fn include_all_who_pay(layout: [Marker], vehicles: [Vehicle], payment: Payment) {
+  claim if vehicles.all(it => has_a_lane(layout, it)) {
+    paid_by(of(layout, vehicles), payment).size == vehicles.count(it => it.payment == payment)
+  }
+
+  if vehicles.size > 0 {
+    include_all_who_pay(layout, vehicles[..vehicles.size - 1], payment)
+  }
+}
+
+// Each visit counts under just one payment.
+pub proof fn split_by_payment(visits: [Visit]) {
+  claim Payment.all.sum(payment => paid_by(visits, payment).size) == visits.size
+  claim Payment.all.sum(payment => paid_by(visits, payment).sum(it => it.wait_ms()))
+    == visits.sum(it => it.wait_ms())
+
+  if visits.size > 0 { split_by_payment(visits[..visits.size - 1]) }
 }
 
 // Whether that's the average to the nearest second. With nobody to wait, it's zero.
