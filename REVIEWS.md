@@ -30,3 +30,38 @@ All of it was on the built page, in Chromium.
 - The line of waits and the notes, for 12 extreme plans at 65 widths from 320 to 1,500 pixels. Printing in light and dark mode, and dragging a marker and a slider by touch.
 - 22 odd ways to write a number, a number left half typed before a click or a drag, and Escape, Tab or Ctrl+Z while a slider is held.
 - Killing the browser just after a pin, full storage, damaged saves, another tab removing a lane during a drag, and undoing 1,000 steps.
+
+## 2027-01-08, a second look, at 3da7ce3
+
+The program is the same as above, so that review's bug and questions still stand.
+
+### Bug
+
+**On a touch screen, a number that was typed earlier overrides a slider that was moved later, so Pin keeps a plan other than the one on show.** Each case begins from the sample, by touch, and Enter is never pressed. It was seen at 820 pixels wide, and the first case at 390 too.
+
+- **Input:** tap Vehicles and type `2400`. Move the Vehicles slider to its end, and tap "Pin this plan".
+  - **Right answer:** the plan with 6,000 vehicles and a wait of 20 min 16 sec is pinned, as it is with a mouse. The slider was her last choice, and the trial showed those figures when she tapped. README.md says that Pin copies the trial exactly.
+  - **What it did:** after the slider, the field still read 2400 beside "6,000 arrived". The tap then left both plans at 2,400 vehicles and 13 sec, and saved them, with no warning. A tap on the headline in place of Pin also puts the trial back to 2,400.
+- **Input:** type `6` in Lanes, tap the end of the Lanes slider, and tap "Pin this plan".
+  - **Right answer:** the plan on show is pinned, which has ten lanes and a wait of 55 sec.
+  - **What it did:** both plans became Cash Cash Card Closed Cash Card, which has no tag lane and reads "Not all can pay".
+- A marker that's dragged by finger leaves the number waiting too. Type `2400` and drag Cash to lane 4: the trial reads 13 sec, which is for 3,000 vehicles, and a tap on the headline makes it 8 sec.
+
+### For the owner to decide
+
+None is counted as a bug. Each begins from the sample.
+
+1. **The headline can credit closed lanes with a shorter wait.** Click "Copy to the trial" and enter Lanes 10. The only change is two closed lanes at the far end, but the wait falls from 32 sec to 25, and the headline says that the trial "cuts the average wait by 7 sec". Drivers aim at thirds of the plaza's whole width, closed lanes included, which neither README.md nor the small print says. Should closed lanes at the edge move the traffic?
+2. **With a hold and stairs, the suggestions can miss the safest layout.** Hold lane 5 and add stairs at lane 6. The safest that's listed has 10 crossings, but closing lanes 1 to 3 gives 0 crossings, with a lane for everyone and a wait of 23 min 27 sec. A layout with no crossings was missed on 5 of 40 such variations of the sample. README.md allows a miss, but she could take the first row for the fewest possible.
+3. **Holding an arrow key on a slider can use up Undo.** Each repeat is a step of one vehicle, so going from 3,000 to 4,000 takes all 1,000. After Pin, Reset and that one hold, the plan that she had pinned can't be brought back. Should a held key be one step, as a drag is?
+4. **Two small things.** On the first chart, a click or a tap on the very middle of the dot for 108 crossings tries its neighbor, with 110. Printed on Letter in landscape, with Vehicles 4000, the riskiest walks' notes and the tallies fall on page 2, away from the drawings.
+
+### What else was tried, with no bug found
+
+All of it was on the site that `stet release` writes, in Chromium, with touch emulated.
+
+- The suggestions on 42 plazas of nine or ten lanes, with holds, stairs and small crews, against a separate model that tried every layout. Every listed wait and count of crossings was right. One list missed the safest layout, and two missed one that was 4 or 5 seconds faster.
+- 400 random gestures, after each of which the trial and its fields were compared with what was saved. They had two fingers, long presses, canceled touches, other mouse buttons, the wheel, keys, resizing and another tab in mid-drag. Also scrolling with a finger that starts on a slider.
+- Leaving the page and coming Back after another tab has pinned, with and without the browser's page cache. A frozen tab, a second tab that only looks, blocked storage, and plain HTTP.
+- Numbers typed in German, French and Arabic browsers, and Ctrl+Z with a Cyrillic keyboard, Caps Lock, an open menu or a drag under way.
+- The longest headlines at 27 widths from 320 to 2,560 pixels, forced colors, and larger default fonts. Only a 24-pixel font at 360 pixels wide or less made the page scroll sideways.
