@@ -1,6 +1,7 @@
 import test_tabs { css, open_tab, wait }
 import ./helpers {
-  cashless, caution, enter_in, sample_trial, set_lanes, text_of, toggle_holds, toggle_stairs,
+  cashless, caution, enter_in, pin_wider_plan, sample_trial, set_lanes, text_of, toggle_holds,
+  toggle_stairs,
 }
 
 with test_tabs
@@ -145,4 +146,29 @@ test "the pinned lanes strand those who bring a payment that only the trial's tr
   expect text_of(tab, ".caution") == caution("strand 690 drivers, with 60 crossings")
   expect tab.texts(css("#pinned .totals dd")) == ["9 sec", "60"]
   expect text_of(tab, "#pinned .tally span:last-child") == "0 with no lane"
+}
+
+test "a wider pinned plan is judged with its own stairs beyond the trial's last lane" {
+  tab = open_tab("/")
+  pin_wider_plan(tab)
+  expect tab.texts(css(".totals dd")) == ["5 sec", "130", "6 sec", "258"]
+  expect text_of(tab, "h1")
+    == "The trial plan adds 128 live-lane crossings a shift, and costs the average driver 1 sec more"
+  expect text_of(tab, ".lead p").starts_with("Every staffed booth")
+}
+
+test "a wider pinned plan is given the trial's stairs, and keeps those beyond them" {
+  tab = open_tab("/")
+  pin_wider_plan(tab)
+  enter_in(tab, "Vehicles", "2400")
+  toggle_stairs(tab, [3])
+  expected =
+    "The trial plan adds 74 live-lane crossings a shift, " + "and leaves the average wait as it was"
+  expect tab.texts(css("#trial .totals dd")) == ["3 sec", "154"] and text_of(tab, "h1") == expected
+  expect tab.has_text(css(".caution"), "have an average wait of 3 sec, with 80 crossings.")
+
+  tab.click("Give it the trial’s")
+  expect text_of(tab, "#pinned .ways-in") == "Building on the left, with stairs at lanes 3 and 10."
+  expect tab.texts(css("#pinned .totals dd")) == ["3 sec", "80"] and text_of(tab, "h1") == expected
+  expect text_of(tab, ".lead p").starts_with("Every staffed booth")
 }

@@ -1,5 +1,7 @@
 import test_tabs { BrowserTab, css, open_tab, wait }
-import ./helpers { cashless, enter_in, overload_one_booth, set_lane, set_lanes, text_of }
+import ./helpers {
+  cashless, enter_in, overload_one_booth, pin_wider_plan, set_lane, set_lanes, text_of,
+}
 
 with test_tabs
 
@@ -43,6 +45,14 @@ test "the pinned ring follows the trial's building" {
   tab.click("Building on the right")
   wait(2s)
   expect_pinned_ring_at(tab, 32, 206)
+}
+
+test "the pinned ring keeps the stairs that the trial has no lane for" {
+  set_time_limit(120s)
+  tab = open_tab("/")
+  pin_wider_plan(tab)
+  wait(2s)
+  expect_pinned_ring_at(tab, 5, 130)
 }
 
 test "the trial is left off the chart if it strands drivers" {

@@ -64,6 +64,15 @@ pub fn overload_one_booth(tab: BrowserTab) {
   set_lanes(tab, "Tag Closed Cash Card")
 }
 
+// Pins ten lanes with stairs at the last, and then takes that lane out of the trial.
+pub fn pin_wider_plan(tab: BrowserTab) {
+  enter_in(tab, "Lanes", "10")
+  set_lanes(tab, "Card Tag Cash Cash Tag Cash Card Card Cash Cash")
+  toggle_stairs(tab, [10])
+  tab.click("Pin this plan")
+  enter_in(tab, "Lanes", "9")
+}
+
 // A browser that's killed loses what it hasn't yet written out, which is up to a minute of
 // `:local`.
 pub fn crash_and_reopen(tab: BrowserTab) {
