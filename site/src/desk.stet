@@ -6,6 +6,12 @@ import ./plan { Edit, Plan }
 // pinned plan.
 pub type Desk { pub readonly pinned: Plan, pub readonly trial: Plan }
   claim every method except [pin, match_conditions, reset] { @pinned == old @pinned }
+  // The pinned plan only loses stairs that the trial has no lane for when it's replaced.
+  claim every method except [pin, reset] {
+    every lane in old @pinned.access.stairs {
+      lane < old @trial.layout.size or @pinned.access.stairs.has(lane)
+    }
+  }
 
 pub Desk is Json
 

@@ -89,6 +89,14 @@ pub fn Plan.has_conditions_of(self, other: Plan) -> Bool {
 pub fn Plan.with_conditions_of(self, other: Plan) -> Plan {
   claim result.layout == @layout and result.has_conditions_of(other)
   claim result.holds == @holds and result.collectors == @collectors
+  claim every lane in 0..@layout.size {
+    result.access.stairs.has(lane)
+      == (if lane < other.layout.size {
+        other.access.stairs.has(lane)
+      } else {
+        @access.stairs.has(lane)
+      })
+  }
 
   Plan {
     ..copy self,
@@ -143,6 +151,11 @@ spec fn Edit.touches(self, lane: Int) -> Bool {
     :arrange(_) => true
     else => false
   }
+}
+
+// A plan is judged just as it is against a copy that only has more or fewer lanes.
+pub proof fn resizing_changes_no_conditions(pinned: Plan, count: LaneCount) {
+  claim pinned.with_conditions_of(pinned.edited(:lane_count(count))) == pinned
 }
 
 // The held lane that stands in the way of an edit.

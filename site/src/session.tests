@@ -48,13 +48,15 @@ fn toggled(lanes: List<Int>, lane: Int) -> List<Int> {
   if lanes.has(lane) { lanes.filter(it => it != lane) } else { (lanes + [lane]).sorted() }
 }
 
-// Of the pinned plan, the headline may use nothing but its lanes.
+// Of the pinned plan, the headline may use nothing but its lanes, and its stairs beyond the
+// trial's.
 fn on_equal_terms(pinned: Plan, trial: Plan) -> Plan {
   var matched = pinned
   matched.traffic = trial.traffic
   matched.shift = trial.shift
   matched.access.building = trial.access.building
   matched.access.stairs = trial.access.stairs.filter(it => it < pinned.layout.size)
+    + pinned.access.stairs.filter(it => it >= trial.layout.size)
   matched
 }
 

@@ -47,6 +47,11 @@ tested claim @pinned.minute == whole_hour and @trial.minute == whole_hour
 tested claim @baseline.plan.layout == @plans.pinned.layout and @baseline.minute == whole_hour
 tested claim @baseline.plan.has_conditions_of(@trial.plan)
 
+// The headline never judges the pinned plan without stairs that the trial has no lane for.
+tested claim every lane in @plans.pinned.access.stairs {
+  lane < @trial.plan.layout.size or @baseline.plan.access.stairs.has(lane)
+}
+
 pub fn preview(change: Edit?) { @previewed = change }
 
 pub fn apply(change: Edit) {
