@@ -8,6 +8,25 @@ pub fn below(lanes: LaneSet, limit: Int) -> LaneSet {
   lanes.filter(it => it < limit)
 }
 
+// The lanes of `low` that are below the limit, and those of `high` from there on.
+pub fn spliced(low: LaneSet, limit: Int, high: LaneSet) -> LaneSet {
+  claim every lane: Int {
+    result.has(lane) == (if lane < limit { low.has(lane) } else { high.has(lane) })
+  }
+
+  claim never panics
+
+  below(low, limit) + high.filter(it => it >= limit)
+}
+
+pub proof fn are_equal_by_members(one: LaneSet, other: LaneSet) {
+  claim (one == other) == every lane: Int { one.has(lane) == other.has(lane) }
+
+  if every lane: Int { one.has(lane) == other.has(lane) } {
+    same_members_sorted(one, other, (a, b) => a < b)
+  }
+}
+
 // Puts one lane in, or takes it out.
 pub fn setting(lanes: LaneSet, lane: Int, is_in: Bool) -> LaneSet {
   claim every other: Int {

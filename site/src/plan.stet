@@ -75,14 +75,17 @@ pub data Plan {
 pub Plan is Json
 
 // Whether the plans' figures differ only because of their lanes, which makes them fair to compare.
-// The other's stairs beyond this plan's last lane don't count.
+// Stairs only count on the lanes that both have.
 pub fn Plan.has_conditions_of(self, other: Plan) -> Bool {
   claim result == (@with_conditions_of(other) == self)
 
-  @traffic == other.traffic
-    and @shift == other.shift
-    and @access.building == other.access.building
-    and @access.stairs == other.access.stairs.filter(it => it < @layout.size)
+  @traffic == other.traffic and @shift == other.shift and @access == @access_under(other)
+}
+
+// The other plan's building and stairs. Beyond its last lane, this plan keeps its own stairs.
+fn Plan.access_under(self, other: Plan) -> Access {
+  shared = other.access.within(@layout.size)
+  Access { ..shared, stairs: lane_sets.spliced(shared.stairs, other.layout.size, @access.stairs) }
 }
 
 // These lanes, under the other plan's traffic, trips, building and stairs.
@@ -98,12 +101,15 @@ pub fn Plan.with_conditions_of(self, other: Plan) -> Plan {
       })
   }
 
-  Plan {
+  matched = Plan {
     ..copy self,
     traffic: other.traffic,
     shift: other.shift,
-    access: other.access.within(@layout.size),
+    access: @access_under(other),
   }
+
+  proof lane_sets.are_equal_by_members(matched.access.stairs, matched.access_under(other).stairs)
+  matched
 }
 
 // The plan with every lane closed but those that are held.
@@ -155,7 +161,14 @@ spec fn Edit.touches(self, lane: Int) -> Bool {
 
 // A plan is judged just as it is against a copy that only has more or fewer lanes.
 pub proof fn resizing_changes_no_conditions(pinned: Plan, count: LaneCount) {
-  claim pinned.with_conditions_of(pinned.edited(:lane_count(count))) == pinned
+  claim if pinned.with_conditions_of(pinned.edited(:lane_count(count))) returns judged {
+    judged == pinned
+  }
+
+  lane_sets.are_equal_by_members(
+    pinned.access.stairs,
+    pinned.access_under(pinned.edited(:lane_count(count))).stairs,
+  )
 }
 
 // The held lane that stands in the way of an edit.

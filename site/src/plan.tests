@@ -23,10 +23,14 @@ test "stairs stay put when markers move, and go with their lane" {
   expect built.edited(:stairs(each(-1, 1, 5), true)) == built
 }
 
-test "stairs beyond a plan's last lane aren't among the conditions that it can share" {
+test "two plans only share the stairs on the lanes that both have" {
   wider = five_lanes.edited(:lane_count(6)).edited(:stairs(5, true))
-  expect five_lanes.has_conditions_of(wider) and not wider.has_conditions_of(five_lanes)
-  expect five_lanes.with_conditions_of(wider.edited(:stairs(4, true))).access.stairs == [4]
+  expect five_lanes.has_conditions_of(wider) and wider.has_conditions_of(five_lanes)
+
+  with_more = wider.edited(:stairs(4, true))
+  expect not five_lanes.has_conditions_of(with_more) and not with_more.has_conditions_of(five_lanes)
+  expect five_lanes.with_conditions_of(with_more).access.stairs == [4]
+  expect with_more.with_conditions_of(five_lanes.edited(:stairs(0, true))).access.stairs == [0, 5]
 }
 
 test "a held lane turns away a marker, a swap and a whole layout, until it's released" {
