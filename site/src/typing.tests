@@ -1,5 +1,6 @@
-import test_tabs { BrowserTab, css, open_blank_tab }
+import test_tabs { BrowserTab, css, open_blank_tab, open_tab }
 import ./helpers { pinned_lanes, sample_trial, text_of, trial_lanes }
+import ./settings { Setting }
 
 with test_tabs
 
@@ -67,5 +68,73 @@ test "by touch, a typed number is entered before a marker is dragged" {
     tab.tap("Undo")
     expect trial_lanes(tab) == sample_trial and tab.value("Vehicles") == vehicles
     expect text_of(tab, "#trial .totals dd") == totals
+  }
+}
+
+// Some typing, and then a press that moves from the middle of one control to `x` in another.
+data Gesture { field: Text, text: Text, from: Text, to: Text, x: F64 = 15.0 }
+
+fn gestures() -> List<Gesture> {
+  var all = List<Gesture>()
+  for setting in Setting.all {
+    slider = "{setting.label} slider"
+    all.push(Gesture { field: setting.label, text: "7", from: slider, to: slider, x: 1.0 })
+  }
+
+  for (field, text) in [("Vehicles", "900"), ("Lanes", "5"), ("Breaks", "13"), ("Breaks", "lots")] {
+    for (from, to) in [
+      ("Card % slider", "Card % slider"),
+      ("Minute of the hour", "Minute of the hour"),
+      ("Tag marker", css("#lane-2")),
+      (css("#lane-3"), css("#lane-1")),
+      (css("#lane-8"), css("#lane-1")),
+    ] {
+      all.push(Gesture { field, text, from, to })
+    }
+  }
+
+  all
+}
+
+fn perform(tab: BrowserTab, gesture: Gesture, by_touch: Bool) {
+  box = tab.bounding_box(gesture.from)
+  if by_touch {
+    tap_and_type(tab, gesture.field, gesture.text)
+    tab.finger_down(gesture.from, box.width / 2.0, 14.0)
+    tab.finger_move(gesture.to, gesture.x, 14.0)
+    tab.finger_up()
+  } else {
+    tab.click(gesture.field)
+    tab.type(gesture.field, gesture.text)
+    tab.point_at(gesture.from, box.width / 2.0, 14.0)
+    tab.pointer_down()
+    tab.point_at(gesture.to, gesture.x, 14.0)
+    tab.pointer_up()
+  }
+}
+
+fn trial_and_fields(tab: BrowserTab) -> Text {
+  "{text_of(tab, "#trial")} {Setting.all.map(it => tab.value(it.label)).join(" ")}"
+}
+
+// What shows now, and after each Undo that there is.
+fn undo_all(tab: BrowserTab) -> List<Text> {
+  var seen: List<Text> = [trial_and_fields(tab)]
+  while tab.is_enabled("Undo") {
+    tab.click("Undo")
+    seen.push(trial_and_fields(tab))
+  }
+
+  seen
+}
+
+test "whatever has been typed, a finger on any slider or marker ends as a mouse does" {
+  set_time_limit(300s)
+  (touched, clicked) = (open_touch_screen(820), open_tab("/", browser: "laptop"))
+  clicked.resize(820, 1180)
+  for gesture in gestures() {
+    perform(touched, gesture, true)
+    perform(clicked, gesture, false)
+    expect (gesture, undo_all(touched)) == (gesture, undo_all(clicked))
   }
 }
