@@ -6,6 +6,7 @@ import ./plan { Side }
 import ./replay { Replay }
 import ./settings { Setting }
 import ./state
+import ./typing
 
 pub view Controls() {
   <aside aria-label="The trial plan’s settings">
@@ -69,6 +70,7 @@ view Dial(setting: Setting) {
       min={setting.least}
       max={setting.most}
       value={@number}
+      on.pointerdown={typing.finish_before(event)}
       on.input={state.preview(setting.change_to(value))}
       on.pointercancel={state.preview(none)}
       on.change={enter(setting, value)}

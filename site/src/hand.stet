@@ -6,6 +6,7 @@ import extra/sortable/dragging
 import ./geometry { Road }
 import ./plan { Edit, Marker }
 import ./state
+import ./typing
 
 // `from_lane` is none for a marker from the tray.
 pub data Held { marker: Marker, from_lane: Int? = none }
@@ -21,6 +22,7 @@ fn Held.put_on(self, lane: Int) -> Edit {
 }
 
 pub fn press(marker: Held, pointer: PointerEvent) {
+  typing.finish_before(pointer)
   @drag.begin(marker, pointer.handle, on_handle: true)
 }
 

@@ -1,6 +1,7 @@
 // Plays the hour back, so that the queues can be seen to build. It changes neither plan.
 import icons { Icon }
 import ./figures { Minute, whole_hour }
+import ./typing
 
 pub var minute: Minute = whole_hour
 var is_playing = false
@@ -32,6 +33,7 @@ pub view Replay() {
       min="0"
       max={whole_hour}
       value={edit @minute}
+      on.pointerdown={typing.finish_before(event)}
       on.input={@is_playing = false}
     />
     <span>"{@minute} min"</span>
