@@ -115,6 +115,26 @@ test "after a slider is interrupted, what shows is what gets pinned" {
   expect text_of(tab, "#pinned .tally") == shown
 }
 
+test "Pin keeps the plan on show, even while a slider or a marker is still being dragged" {
+  set_time_limit(120s)
+  tab = open_tab("/")
+  (from, to) = each(
+    ("Vehicles slider", "Vehicles slider"),
+    ("Tag marker", css("#lane-2")),
+    (css("#lane-7"), css("#lane-2")),
+  )
+
+  parts = ":is(.token, .totals, .tally)"
+  before = text_of(tab, "#trial {parts}")
+  tab.finger_down(from, 30.0, 14.0)
+  tab.finger_move(to, 15.0, 14.0)
+  shown = text_of(tab, "#trial {parts}")
+  tab.press_in("Pin this plan", "enter")
+  expect shown != before and text_of(tab, "#pinned {parts}") == shown
+  tab.finger_up()
+  expect text_of(tab, "#trial {parts}") == shown
+}
+
 test "Ctrl+Z brings back the lanes that a typed number removed" {
   tab = open_tab("/")
   enter_in(tab, "Lanes", "4")
