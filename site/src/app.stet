@@ -5,6 +5,7 @@ import widgets/tooltips
 import ./arranging
 import ./controls { Controls }
 import ./desk { Desk }
+import ./hand
 import ./headline
 import ./keys
 import ./markers { FixedMarkers }
@@ -69,7 +70,16 @@ view Plans() {
 }
 
 view PinButton(disabled: Bool) {
-  <button class="primary small" disabled={disabled} on.click={state.pin()}>
+  <button
+    class="primary small"
+    disabled={disabled}
+    on.click={
+      state.pin()
+
+      // Dropping a marker that's still being dragged would undo its swap.
+      if hand.drag.is_lifted { hand.let_go() }
+    }
+  >
     <Icon name={icons.pin}/>"Pin this plan"
   </button>
 }

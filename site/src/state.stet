@@ -63,7 +63,12 @@ pub fn explain_hold(lane: Int) {
   toasts.show("Lane {lane + 1} is held. Release it in its menu to change its marker.")
 }
 
-pub fn pin() { take_step(it => it.pin()) }
+// It pins the plan on show, so an edit that's being previewed is made first.
+pub fn pin() {
+  if @previewed is some(change) { apply(change) }
+  take_step(it => it.pin())
+}
+
 pub fn start_from_pinned() { take_step(it => it.start_from_pinned()) }
 pub fn match_conditions() { take_step(it => it.match_conditions()) }
 pub fn reset() { take_step(it => it.reset()) }
