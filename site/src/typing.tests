@@ -1,5 +1,5 @@
 import test_tabs { BrowserTab, css, open_blank_tab, open_tab }
-import ./helpers { pinned_lanes, sample_trial, text_of, trial_lanes }
+import ./helpers { enter_in, pinned_lanes, sample_trial, set_lane, text_of, trial_lanes }
 import ./settings { Setting }
 
 with test_tabs
@@ -137,4 +137,34 @@ test "whatever has been typed, a finger on any slider or marker ends as a mouse 
     perform(clicked, gesture, false)
     expect (gesture, undo_all(touched)) == (gesture, undo_all(clicked))
   }
+}
+
+fn arrived_and_wait(tab: BrowserTab) -> Text {
+  text_of(tab, "#trial :is(.totals div:first-child dd, .tally span:first-child)")
+}
+
+test "the keys undo and redo a number that was entered as the page writes it" {
+  tab = open_tab("/")
+  enter_in(tab, "Vehicles", "2,400")
+  expect arrived_and_wait(tab) == "13 sec 2,400 arrived"
+  tab.press("ctrl+z")
+  expect tab.value("Vehicles") == "3000" and arrived_and_wait(tab) == "56 sec 3,000 arrived"
+  tab.press("ctrl+shift+z")
+  expect arrived_and_wait(tab) == "13 sec 2,400 arrived"
+}
+
+test "Ctrl+Z brings back the lanes that a number with a zero or a space removed" {
+  tab = open_tab("/")
+  enter_in(tab, "Lanes", each("04", "4 "))
+  tab.press("ctrl+z")
+  tab.press("tab")
+  expect trial_lanes(tab) == sample_trial and tab.is_enabled("Redo")
+}
+
+test "Ctrl+Z undoes just the typing of a number that hasn't been entered" {
+  tab = open_tab("/")
+  set_lane(tab, 4, "Cash")
+  tab.type("Vehicles", each("24", "3,000"))
+  tab.press("ctrl+z")
+  expect tab.value("Vehicles") == "3000" and tab.is_visible("Lane 4: Cash")
 }
