@@ -168,3 +168,38 @@ test "Ctrl+Z undoes just the typing of a number that hasn't been entered" {
   tab.press("ctrl+z")
   expect tab.value("Vehicles") == "3000" and tab.is_visible("Lane 4: Cash")
 }
+
+// What shows after each key, when the text is typed after one earlier step.
+fn after_keys(tab: BrowserTab, field: Str, text: Str, keys: Str) -> List<Text> {
+  tab.click("Reset to sample")
+  tab.reload()
+  set_lane(tab, 4, "Cash")
+  tab.type(field, text)
+  keys.words().list().map(key => {
+    tab.press(key)
+    "{trial_and_fields(tab)} {tab.is_enabled("Undo")} {tab.is_enabled("Redo")}"
+  })
+}
+
+test "however a number was written, the keys then do what they do after plain digits" {
+  set_time_limit(300s)
+  keys = each(
+    "enter ctrl+z ctrl+z ctrl+shift+z ctrl+shift+z tab",
+    "tab shift+tab ctrl+z ctrl+shift+z tab",
+    "enter 1 ctrl+z ctrl+z ctrl+shift+z tab",
+  )
+
+  tab = open_tab("/")
+  set_lane(tab, 4, "Cash")
+  for (field, digits, spellings) in [
+    ("Vehicles", "2400", "2,400|+2400|２４００"),
+    ("Vehicles", "3000", "3,000| 3000"),
+    ("Lanes", "4", "04|4 "),
+    ("Cash %", "0", "00|-0"),
+  ] {
+    expected = after_keys(tab, field, digits, keys)
+    for text in spellings.split('|') {
+      expect (text, after_keys(tab, field, text, keys)) == (text, expected)
+    }
+  }
+}
