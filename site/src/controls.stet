@@ -79,7 +79,10 @@ view Dial(setting: Setting) {
       id="field-{setting.name}"
       inputmode="numeric"
       value={@number}
-      on.change={enter(setting, value)}
+      on.change={
+        typing.write_plainly(event.handle, value)
+        enter(setting, value)
+      }
       on.keydown={if value == "{@number}" { keys.hear_in_settled_field(event) }}
     />
   </div>

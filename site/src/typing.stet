@@ -18,3 +18,11 @@ pub action finish_before(press: PointerEvent) {
     field.blur()
   }
 }
+
+// Stet leaves "2,400" or "04" in a field as it was typed. Once that's in plain digits, any other
+// text there is known to be typing that hasn't been entered.
+pub fn write_plainly(entry: EventHandle, number: Int) {
+  field =
+    browser.event_of(entry)?.target?.as<HTMLInputElement>() else panic("it isn't a field's event")
+  field.value = "{number}"
+}
