@@ -99,3 +99,18 @@ test "suggestions follow the trial's building and stairs" {
   wait(1s)
   expect text_of(tab, "#suggestions td:is(:nth-child(2), :nth-child(3))") == "0 0 sec"
 }
+
+test "the first suggestion has no crossings when closing lanes before a held booth gives none" {
+  set_time_limit(120s)
+  tab = open_tab("/")
+  enter_in(tab, "Vehicles", each("800", "3000"))
+  toggle_holds(tab, [5])
+  toggle_stairs(tab, [6])
+  wait(2s)
+  first = tab.texts(css("#suggestions td"))[..3]
+  expect first[1] == "0" and first[0].words().list()[4] == "Cash"
+
+  tab.click("Try the layout with 0 crossings")
+  expect trial_lanes(tab) == first[0] and tab.texts(css("#trial .totals dd")) == [first[2], "0"]
+  expect text_of(tab, "#trial .tally span:last-child") == "0 with no lane"
+}
