@@ -64,6 +64,16 @@ pub fn Search.tried_count(self) -> Int { @tried.size }
 
 // Does a little of the work, so that the page can go on responding. Returns false when it's over.
 pub fn Search.advance(edit self, steps: Int) -> Bool {
+  // By then, no layout that fits and strands nobody has fewer crossings than the safest that's
+  // kept.
+  claim result or every layout: Layout {
+    if fits(layout, @plaza) and @vehicles.all(it => visits.has_a_lane(layout, it)) {
+      @best.kept.any(
+        it => it.score.crossings <= walks.total_crossings(layout, @plaza.shift, @plaza.access)
+      )
+    }
+  }
+
   for _ in 0..steps {
     if @untried.pop() is some(choice) {
       @consider(choice)

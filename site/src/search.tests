@@ -1,5 +1,6 @@
+import random
 import ./figures { Figures }
-import ./plan { CollectorCount, LaneCount, Side, sample }
+import ./plan { CollectorCount, LaneCount, Shift, Side, sample, takes }
 import ./traffic { Mix, Traffic }
 
 fn finished(plaza: Plan) -> Search {
@@ -105,4 +106,34 @@ test "at any size, something is suggested just when some layout fits and strands
 test "with every lane held, the only layout to suggest is the one that's there" {
   search = finished(Plan { ..sample, holds: [0, 1, 2, 3, 4, 5, 6, 7] })
   expect search.best.shortlist().map(it => it.layout) == [sample.layout]
+}
+
+// Six or seven of its lanes are unheld, which is too many for the search to try every layout.
+fn drawn_plaza(seed: Size) -> Plan {
+  var generator = random.new(seed)
+  unheld = 6 + generator.below(2)
+  var lanes = List<Lane>()
+  for i in 0..unheld + generator.below(4) {
+    marker = Marker.all[generator.below(4)]
+    lanes.push(Lane { marker, is_held: i >= unheld, has_stairs: generator.below(5) == 0 })
+  }
+
+  generator.shuffle(edit lanes)
+  mix = sample.traffic.mix
+    .with_share(:cash, [0, 23, 23, 100][generator.below(4)])
+    .with_share(:card, [0, 26, 26, 100][generator.below(4)])
+  traffic = Traffic { vehicles: [0, 1, 800, 3000][generator.below(4)], mix }
+  plaza = plaza_of(lanes, Side.all[generator.below(2)], generator.below(11), traffic)
+  Plan { ..plaza, shift: Shift { breaks: generator.below(4), cash_drops: generator.below(4) } }
+}
+
+test "with more lanes unheld, the first suggestion still has the fewest crossings of any layout" {
+  set_time_limit(120s)
+  plaza = drawn_plaza(each(0..1000))
+  brought = Set.of(plaza.traffic.arrivals().map(it => it.payment))
+  fewest = layouts_that_fit(plaza)
+    .filter(layout => brought.all(payment => layout.any(it => takes(it, payment))))
+    .map(layout => walks.to_booths(layout, plaza.shift, plaza.access).sum(it => it.crossings()))
+    .min()
+  expect finished(plaza).best.shortlist().first()?.score.crossings == fewest
 }
