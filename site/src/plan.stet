@@ -112,6 +112,13 @@ pub fn Plan.with_conditions_of(self, other: Plan) -> Plan {
   matched
 }
 
+// Whether a layout keeps the plaza's held markers, and needs no more than its crew.
+pub spec fn fits(layout: [Marker], plaza: Plan) -> Bool {
+  layout.size == plaza.layout.size
+    and layout.count(it => it is :cash | :card) <= plaza.collectors
+    and every lane in plaza.holds { layout[lane] == plaza.layout[lane] }
+}
+
 // The plan with every lane closed but those that are held.
 pub fn Plan.cleared(self) -> Plan {
   claim result.layout.size == @layout.size and Plan { ..result, layout: @layout } == self

@@ -1,11 +1,13 @@
 // Looks for good markers for the lanes that aren't held. Ten lanes have a million layouts, so it
 // starts from each mix of markers with the booths nearest the building or the stairs, and then
-// tries small changes to the best that it has found.
+// tries small changes to the best that it has found. Those can miss the layout with the fewest
+// crossings, so at the end it asks `safest` for that, and goes on from there if it's new.
 import ./figures { Score }
 import ./frontier { Candidate, Frontier }
-import ./plan { Layout, Marker, Plan, collectors_needed }
+import ./plan { Layout, Marker, Plan, collectors_needed, fits }
 import ./queues
-import ./traffic { Vehicle, ms_per_hour }
+import ./safest
+import ./traffic { Payment, Vehicle, ms_per_hour }
 import ./visits
 import ./walks
 
@@ -35,12 +37,6 @@ pub type Search {
     one.score.is_right_for(Plan { ..@plaza, layout: one.layout })
   }
   claim every one in @best.kept { @vehicles.all(it => visits.has_a_lane(one.layout, it)) }
-
-spec fn fits(layout: [Marker], plaza: Plan) -> Bool {
-  layout.size == plaza.layout.size
-    and layout.count(it => it is :cash | :card) <= plaza.collectors
-    and every lane in plaza.holds { layout[lane] == plaza.layout[lane] }
-}
 
 // Of the plaza's markers, only those that are held matter.
 pub fn Search.new(plaza: Plan) -> Search {
@@ -77,10 +73,14 @@ pub fn Search.advance(edit self, steps: Int) -> Bool {
   for _ in 0..steps {
     if @untried.pop() is some(choice) {
       @consider(choice)
-    } else {
-      next = @best.kept.first_where(it => not @varied.has(it.layout)) else return false
-      @untried = variations(@free_lanes.map(it => next.layout[it]))
+    } else if @best.kept.first_where(it => not @varied.has(it.layout)) is some(next) {
+      @untried = variations(@choice_in(next.layout))
       @varied.add(next.layout)
+    } else {
+      brought = Payment.all.filter(payment => @vehicles.any(it => it.payment == payment))
+      fewest = safest.find(@plaza, brought) else return false
+      if @best.kept.any(it => it.score.crossings <= fewest.crossings) { return false }
+      @consider(@choice_in(fewest.layout))
     }
   }
 
@@ -96,6 +96,8 @@ fn Search.consider(edit self, choice: Choice) {
   prove score.is_right_for(Plan { ..@plaza, layout })
   @best.offer(Candidate { layout, score })
 }
+
+fn Search.choice_in(self, layout: Layout) -> Choice { @free_lanes.map(it => layout[it]) }
 
 fn Search.layout_with(self, choice: Choice) -> Layout {
   claim result.size == @plaza.layout.size

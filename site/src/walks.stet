@@ -190,6 +190,65 @@ pub proof fn stairs_add_no_crossings(
   more_entrances_are_no_worse(entrances(layout, before), entrances(layout, after), layout, shift)
 }
 
+// Whether `after` is `before` with some of its lanes closed.
+pub spec fn only_closes(before: [Marker], after: [Marker]) -> Bool {
+  after.size == before.size
+    and every lane, marker in after { marker == before[lane] or marker == :closed }
+}
+
+proof fn closing_brings_edges_nearer(before: [Marker], after: [Marker], one: Int, other: Int) {
+  require only_closes(before, after), one <= other
+  decreases other - one
+  claim 0
+    <= open_before(after, other) - open_before(after, one)
+    <= open_before(before, other) - open_before(before, one)
+
+  if one < other { closing_brings_edges_nearer(before, after, one, other - 1) }
+}
+
+proof fn closing_lengthens_no_walk(before: [Marker], after: [Marker], access: Access, booth: Int) {
+  require only_closes(before, after)
+  claim distance_to_nearest(entrances(after, access), open_before(after, booth))
+    <= distance_to_nearest(entrances(before, access), open_before(before, booth))
+
+  prove every edge in ways_in(before, access) {
+    (open_before(after, edge) - open_before(after, booth)).abs()
+      <= (open_before(before, edge) - open_before(before, booth)).abs()
+  } by {
+    closing_brings_edges_nearer(before, after, min(edge, booth), max(edge, booth))
+  }
+}
+
+proof fn closing_adds_none_up_to(
+  before: [Marker],
+  after: [Marker],
+  shift: Shift,
+  access: Access,
+  end: Int,
+) {
+  require only_closes(before, after), 0 <= end <= before.size
+  claim crossings_from(entrances(after, access), after[..end], shift)
+    <= crossings_from(entrances(before, access), before[..end], shift)
+
+  if end > 0 {
+    closing_adds_none_up_to(before, after, shift, access, end - 1)
+    closing_lengthens_no_walk(before, after, access, end - 1)
+  }
+}
+
+// Closing lanes never adds a crossing.
+pub proof fn closing_adds_no_crossings(
+  before: [Marker],
+  after: [Marker],
+  shift: Shift,
+  access: Access,
+) {
+  require only_closes(before, after)
+  claim total_crossings(after, shift, access) <= total_crossings(before, shift, access)
+
+  closing_adds_none_up_to(before, after, shift, access, before.size)
+}
+
 fn live_lanes(layout: [Marker], start: Start, booth: Int) -> List<Int> {
   require 0 <= start.edge <= layout.size, 0 <= booth < layout.size
   spec left = min(start.edge, booth)
