@@ -189,3 +189,35 @@ test "too few collectors leave the trial short, and change nothing else" {
   set_lane(tab, 4, "Card")
   expect text_of(tab, "#trial .crew") == "Needs 6 collectors, with 0 on duty. 6 short."
 }
+
+fn hold_key(tab: BrowserTab, key: Str, repeats: Int) {
+  tab.key_down(key)
+  for _ in 0..repeats { tab.key_repeat(key) }
+  tab.key_up(key)
+}
+
+test "an arrow key that's held for a thousand vehicles is one step" {
+  set_time_limit(300s)
+  tab = open_tab("/")
+  tab.click("Pin this plan")
+  tab.click("Reset to sample")
+  tab.focus("Vehicles slider")
+  hold_key(tab, "right", 999)
+  expect tab.value("Vehicles") == "4000"
+
+  tab.click("Undo")
+  expect tab.value("Vehicles") == "3000" and pinned_lanes(tab) == sample_pinned
+  tab.click("Undo")
+  expect pinned_lanes(tab) == sample_trial
+  tab.click("Redo")
+  tab.click("Redo")
+  expect tab.value("Vehicles") == "4000"
+}
+
+test "separate presses of an arrow key are separate steps" {
+  tab = open_tab("/")
+  for _ in 0..3 { tab.press_in("Vehicles slider", "right") }
+  expect tab.value("Vehicles") == "3003"
+  tab.click("Undo")
+  expect tab.value("Vehicles") == "3002"
+}
