@@ -221,3 +221,66 @@ test "separate presses of an arrow key are separate steps" {
   tab.click("Undo")
   expect tab.value("Vehicles") == "3002"
 }
+
+test "on any slider, each press of a key is one step, and the figures follow while it's held" {
+  set_time_limit(300s)
+  tab = open_tab("/")
+  (there, back) = each(("left", "right"), ("down", "up"), ("pagedown", "pageup"))
+  for setting in Setting.all {
+    slider = "{setting.label} slider"
+    var shown: List<Text> = [text_of(tab, "#trial")]
+    enter_in(tab, slider, "{setting.most}")
+    if setting != :collectors { shown.push(text_of(tab, "#trial")) }
+
+    for (key, repeats) in [(there, 2), (there, 0), (there, 1), (back, 20)] {
+      tab.key_down(key)
+      for _ in 0..repeats { tab.key_repeat(key) }
+      expect text_of(tab, "#trial") != shown.last()
+        and tab.value(setting.label) == tab.value(slider)
+      shown.push(text_of(tab, "#trial"))
+      tab.key_up(key)
+      expect text_of(tab, "#trial") == shown.last()
+    }
+
+    for expected in reverse shown[..shown.size - 1] {
+      tab.click("Undo")
+      expect text_of(tab, "#trial") == expected
+    }
+
+    expect tab.is_disabled("Undo")
+  }
+}
+
+test "a held key's step never takes in a change that's made some other way" {
+  set_time_limit(120s)
+  tab = open_tab("/")
+  tab.focus("Breaks slider")
+  tab.key_down("right")
+  tab.key_repeat("right")
+  tab.finger_down("Cash marker", 20.0, 20.0)
+  tab.finger_move(css("#lane-4"), 10.0, 15.0)
+  tab.finger_up()
+  for _ in 0..2 { tab.key_repeat("right") }
+  tab.key_up("right")
+  tab.type("Breaks slider", "12")
+
+  for (breaks, marker) in [("7", "Cash"), ("5", "Cash"), ("5", "Closed"), ("3", "Closed")] {
+    tab.click("Undo")
+    expect tab.value("Breaks") == breaks and tab.is_visible("Lane 4: {marker}")
+  }
+}
+
+test "if another tab saves while a key is held, Undo goes back to that save and no further" {
+  (first, second) = (open_tab("/"), open_tab("/"))
+  first.focus("Breaks slider")
+  first.key_down("right")
+  first.key_repeat("right")
+  second.click("Pin this plan")
+  for _ in 0..2 { first.key_repeat("right") }
+  first.key_up("right")
+  expect first.value("Breaks") == "7"
+
+  first.click("Undo")
+  expect first.value("Breaks") == "5" and pinned_lanes(first) == sample_trial
+  expect first.is_disabled("Undo")
+}
