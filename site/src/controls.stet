@@ -61,6 +61,7 @@ view BuildingSide() {
 // A slider to explore with, and a field for an exact number.
 view Dial(setting: Setting) {
   live number = setting.value_in(state.trial.plan)
+  var is_key_repeating = false
 
   <div class="dial">
     <label for="field-{setting.name}">{setting.label}</label>
@@ -73,7 +74,13 @@ view Dial(setting: Setting) {
       on.pointerdown={typing.finish_before(event)}
       on.input={state.preview(setting.change_to(value))}
       on.pointercancel={state.preview(none)}
-      on.change={enter(setting, value)}
+      on.keydown={@is_key_repeating = event.repeat}
+      on.keyup={@is_key_repeating = false}
+      on.pointerup={@is_key_repeating = false}
+      on.change={
+        change = setting.change_to(value) else panic("a slider stays within its range")
+        state.slide(change, @is_key_repeating)
+      }
     />
     <input
       id="field-{setting.name}"

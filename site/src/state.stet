@@ -20,6 +20,9 @@ pub live is_save_unreadable =
 
 pub var history = undo.History<Desk>.new()
 
+// Whether the last step was a slider's, which the repeats of a key that's held there can join.
+var is_step_open = false
+
 // An edit that's shown but not yet made, while a marker or a slider is being dragged.
 var previewed: Edit? = none
 
@@ -59,6 +62,12 @@ pub fn apply(change: Edit) {
   if @plans.trial.hold_against(change) is some(lane) { explain_hold(lane) }
 }
 
+// One press of a key on a slider is one step, however often it repeats.
+pub fn slide(change: Edit, is_repeat: Bool) {
+  take_step(it => it.apply(change), is_repeat: is_repeat)
+  @is_step_open = true
+}
+
 pub fn explain_hold(lane: Int) {
   toasts.show("Lane {lane + 1} is held. Release it in its menu to change its marker.")
 }
@@ -84,11 +93,11 @@ pub fn step_forward() {
 }
 
 // A step that changes nothing leaves nothing to undo.
-fn take_step(step: fn(edit Desk)) {
+fn take_step(step: fn(edit Desk), is_repeat: Bool = false) {
   before = latest()
   var next = copy before
   step(edit next)
-  if next != before { @history.record(before) }
+  if next != before and not (is_repeat and @is_step_open) { @history.record(before) }
   save(next)
 }
 
@@ -101,11 +110,13 @@ fn latest() -> Desk {
 
 fn save(next: Desk) {
   @previewed = none
+  @is_step_open = false
   @saved.set(next)
 }
 
 // Once another tab has saved, an Undo here would wipe out its work.
 fn follow_other_tab() {
   @history.clear()
+  @is_step_open = false
   @previewed = none
 }
