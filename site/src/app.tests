@@ -172,3 +172,10 @@ test "a wider pinned plan is given the trial's stairs, and keeps those beyond th
   expect tab.texts(css("#pinned .totals dd")) == ["3 sec", "80"] and text_of(tab, "h1") == expected
   expect text_of(tab, ".lead p").starts_with("Every staffed booth")
 }
+
+test "closed lanes at the edge move the traffic, since the road meets the middle of the plaza" {
+  tab = open_tab("/")
+  tab.click("Copy to the trial")
+  enter_in(tab, "Lanes", "10")
+  expect tab.texts(css(".totals dd")) == ["32 sec", "178", "25 sec", "178"]
+}
