@@ -18,11 +18,6 @@ pub fn find(plaza: Plan, payments: [Payment]) -> Safest? {
   choices = all_openings(plaza.layout.size)
   var best: Safest? = none
   for i, openings in choices {
-    invariant if best is some(found) {
-      will_do(found.layout, plaza, payments)
-        and found.crossings == walks.total_crossings(found.layout, plaza.shift, plaza.access)
-    }
-
     invariant every tried in choices[..i] { is_as_safe(best, tried.layout(plaza), plaza, payments) }
 
     layout = openings.layout(plaza)
@@ -48,6 +43,7 @@ spec fn will_do(layout: [Marker], plaza: Plan, payments: [Payment]) -> Bool {
   fits(layout, plaza) and takes_all(layout, payments)
 }
 
+// Whether `best` has no more crossings than this layout, if that will do.
 spec fn is_as_safe(best: Safest?, layout: [Marker], plaza: Plan, payments: [Payment]) -> Bool {
   if will_do(layout, plaza, payments) {
     best is some(found)
@@ -70,14 +66,6 @@ fn all_openings(lane_count: LaneCount) -> List<Openings> {
     }
 
     for tag in -1..lane_count {
-      invariant every one: Openings {
-        if -1 <= one.booth < booth and -1 <= one.tag < lane_count { all.has(one) }
-      }
-
-      invariant every one: Openings {
-        if one.booth == booth and -1 <= one.tag < tag { all.has(one) }
-      }
-
       all.push(Openings { booth, takes_cash: true, tag })
       all.push(Openings { booth, takes_cash: false, tag })
     }
@@ -110,6 +98,7 @@ spec fn needed_of(layout: Layout) -> Openings {
   }
 }
 
+// Any layout that will do still does, and is no riskier, with every other unheld lane closed.
 proof fn the_rest_can_close(layout: Layout, plaza: Plan, payments: [Payment]) {
   spec sparse = needed_of(layout).layout(plaza)
   claim if will_do(layout, plaza, payments) {

@@ -196,6 +196,7 @@ pub spec fn only_closes(before: [Marker], after: [Marker]) -> Bool {
     and every lane, marker in after { marker == before[lane] or marker == :closed }
 }
 
+// These three build up to the rule below, from two edges to one walk and then to the first booths.
 proof fn closing_brings_edges_nearer(before: [Marker], after: [Marker], one: Int, other: Int) {
   require only_closes(before, after), one <= other
   decreases other - one
