@@ -1,15 +1,15 @@
 import test_tabs { css, open_tab, wait }
 import ./helpers {
-  cashless, caution, enter_in, pin_wider_plan, sample_trial, set_lanes, text_of, toggle_holds,
-  toggle_stairs,
+  arrived_in, both_totals, cashless, caution, crossings_in, enter_in, marks, pin_wider_plan,
+  pinned_lanes, sample_pinned, sample_trial, set_lanes, stranded_in, text_of, toggle_holds,
+  toggle_stairs, totals_in, trial_lanes,
 }
 
 with test_tabs
 
 test "the page opens on two sample plans, with a car for each queued vehicle" {
   tab = open_tab("/")
-  expect tab.texts(css("#pinned .token")).join(" ") == "Card Tag Cash Cash Tag Cash Card Card"
-  expect tab.texts(css("#trial .token")).join(" ") == "Cash Cash Card Closed Cash Card Tag Tag"
+  expect pinned_lanes(tab) == sample_pinned and trial_lanes(tab) == sample_trial
   queued = tab.texts(css("#pinned .queued")).filter_map(it => it.to_int()).sum()
   expect queued > 0 and tab.count(css("#pinned .car")) == queued
 }
@@ -17,8 +17,7 @@ test "the page opens on two sample plans, with a car for each queued vehicle" {
 test "each staffed booth has a footpath, which is marked on every lane but the closed one" {
   tab = open_tab("/")
   expect tab.count(css("#trial .walk")) == 5
-  marks = [1, 2, 3, 5, 6].map(booth => tab.count(css("#trial [data-booth='{booth}'] .crossing")))
-  expect marks == [0, 1, 2, 3, 4]
+  expect marks(tab) == [0, 1, 2, 3, 4]
 }
 
 test "the riskiest walk is a cash booth's, though a card booth is farther out" {
@@ -33,7 +32,7 @@ test "the first headline states the samples' trade-off" {
   tab = open_tab("/")
   pinned = 10 * (2 + 3 + 5) + 6 * (0 + 6 + 7)
   trial = 10 * (0 + 1 + 3) + 6 * (2 + 4)
-  expect tab.texts(css(".totals div:last-child dd")) == ["{pinned}", "{trial}"]
+  expect crossings_in(tab, "pinned") == "{pinned}" and crossings_in(tab, "trial") == "{trial}"
   expect tab.has_text(
     css("h1"),
     "spares collectors {pinned - trial} live-lane crossings a shift, but",
@@ -106,12 +105,12 @@ test "lighter traffic isn't credited to the trial's lanes" {
     + "but costs the average driver 7 sec more"
   expect text_of(tab, "h1") == expected
   expect text_of(tab, ".caution") == caution("have an average wait of 19 sec, with 178 crossings")
-  expect tab.texts(css(".totals dd")) == ["32 sec", "178", "26 sec", "76"]
-  expect text_of(tab, "#pinned .tally span:first-child") == "3,000 arrived"
+  expect both_totals(tab) == ["32 sec", "178", "26 sec", "76"]
+  expect arrived_in(tab, "pinned") == "3,000 arrived"
 
   tab.click("Give it the trial’s")
   expect text_of(tab, "h1") == expected
-  expect tab.texts(css(".totals dd")) == ["19 sec", "178", "26 sec", "76"]
+  expect both_totals(tab) == ["19 sec", "178", "26 sec", "76"]
 }
 
 test "fewer breaks aren't credited to the trial's lanes" {
@@ -121,7 +120,7 @@ test "fewer breaks aren't credited to the trial's lanes" {
     == "The trial plan spares collectors 50 live-lane crossings a shift, "
       + "but costs the average driver 24 sec more"
   expect text_of(tab, ".caution") == caution("have an average wait of 32 sec, with 86 crossings")
-  expect tab.texts(css(".totals dd")) == ["32 sec", "178", "56 sec", "36"]
+  expect both_totals(tab) == ["32 sec", "178", "56 sec", "36"]
 }
 
 test "with the same lanes and other traffic, the headline describes the trial" {
@@ -131,7 +130,7 @@ test "with the same lanes and other traffic, the headline describes the trial" {
   if each(false, true) { tab.reload() }
   expect text_of(tab, "h1")
     == "Drivers wait 8 sec on average, and collectors cross a live lane 76 times a shift"
-  expect tab.texts(css("#pinned .totals dd")) == ["56 sec", "76"]
+  expect totals_in(tab, "pinned") == ["56 sec", "76"]
 }
 
 test "the pinned lanes strand those who bring a payment that only the trial's traffic has" {
@@ -144,14 +143,14 @@ test "the pinned lanes strand those who bring a payment that only the trial's tr
   expect text_of(tab, "h1")
     == "The trial plan has a lane for everyone, while the pinned one strands 690 drivers"
   expect text_of(tab, ".caution") == caution("strand 690 drivers, with 60 crossings")
-  expect tab.texts(css("#pinned .totals dd")) == ["9 sec", "60"]
-  expect text_of(tab, "#pinned .tally span:last-child") == "0 with no lane"
+  expect totals_in(tab, "pinned") == ["9 sec", "60"]
+  expect stranded_in(tab, "pinned") == "0 with no lane"
 }
 
 test "a wider pinned plan is judged with its own stairs beyond the trial's last lane" {
   tab = open_tab("/")
   pin_wider_plan(tab)
-  expect tab.texts(css(".totals dd")) == ["5 sec", "130", "6 sec", "258"]
+  expect both_totals(tab) == ["5 sec", "130", "6 sec", "258"]
   expect text_of(tab, "h1")
     == "The trial plan adds 128 live-lane crossings a shift, and costs the average driver 1 sec more"
   expect text_of(tab, ".lead p").starts_with("Every staffed booth")
@@ -164,12 +163,12 @@ test "a wider pinned plan is given the trial's stairs, and keeps those beyond th
   toggle_stairs(tab, [3])
   expected =
     "The trial plan adds 74 live-lane crossings a shift, " + "and leaves the average wait as it was"
-  expect tab.texts(css("#trial .totals dd")) == ["3 sec", "154"] and text_of(tab, "h1") == expected
+  expect totals_in(tab, "trial") == ["3 sec", "154"] and text_of(tab, "h1") == expected
   expect tab.has_text(css(".caution"), "have an average wait of 3 sec, with 80 crossings.")
 
   tab.click("Give it the trial’s")
   expect text_of(tab, "#pinned .ways-in") == "Building on the left, with stairs at lanes 3 and 10."
-  expect tab.texts(css("#pinned .totals dd")) == ["3 sec", "80"] and text_of(tab, "h1") == expected
+  expect totals_in(tab, "pinned") == ["3 sec", "80"] and text_of(tab, "h1") == expected
   expect text_of(tab, ".lead p").starts_with("Every staffed booth")
 }
 
@@ -177,5 +176,5 @@ test "closed lanes at the edge move the traffic, since the road meets the middle
   tab = open_tab("/")
   tab.click("Copy to the trial")
   enter_in(tab, "Lanes", "10")
-  expect tab.texts(css(".totals dd")) == ["32 sec", "178", "25 sec", "178"]
+  expect both_totals(tab) == ["32 sec", "178", "25 sec", "178"]
 }

@@ -1,6 +1,7 @@
 import test_tabs { BrowserTab, css, open_tab, role }
 import ./helpers {
-  enter_in, sample_trial, set_lane, text_of, toggle_holds, toggle_stairs, trial_lanes,
+  crossings_in, enter_in, sample_trial, set_lane, text_of, toggle_holds, toggle_stairs, totals_in,
+  trial_lanes,
 }
 
 with test_tabs
@@ -9,7 +10,7 @@ const why_not = "Lane 4 is held. Release it in its menu to change its marker."
 
 fn expect_sample_trial(tab: BrowserTab) {
   expect trial_lanes(tab) == sample_trial and tab.count(css(".aim")) == 0
-  expect tab.texts(css("#trial .totals dd")) == ["56 sec", "76"]
+  expect totals_in(tab, "trial") == ["56 sec", "76"]
 }
 
 // One Undo has to release the hold, so the refusal can't have been a step.
@@ -89,7 +90,7 @@ test "stairs beyond the pinned lanes don't count against them, and go with their
   set_lane(tab, 10, "Card")
   toggle_stairs(tab, [10])
   toggle_holds(tab, [10])
-  expect tab.texts(css("#trial .totals dd")) == ["26 sec", "70"]
+  expect totals_in(tab, "trial") == ["26 sec", "70"]
   expect text_of(tab, "h1")
     == "The trial plan spares collectors 108 live-lane crossings a shift, "
       + "and cuts the average wait by 6 sec"
@@ -98,7 +99,7 @@ test "stairs beyond the pinned lanes don't count against them, and go with their
   enter_in(tab, "Lanes", "9")
   enter_in(tab, "Lanes", "10")
   expect tab.is_visible("Lane 10: Closed") and tab.count(css(".stairs, .lock")) == 0
-  expect text_of(tab, "#trial .totals div:last-child dd") == "76"
+  expect crossings_in(tab, "trial") == "76"
 
   tab.click("Undo")
   tab.click("Undo")

@@ -1,6 +1,7 @@
 import test_tabs { BrowserTab, css, open_tab, wait }
 import ./helpers {
-  cashless, enter_in, overload_one_booth, pin_wider_plan, set_lane, set_lanes, text_of,
+  cashless, enter_in, middle, overload_one_booth, pin_wider_plan, set_lane, set_lanes, text_of,
+  totals_in,
 }
 
 with test_tabs
@@ -13,12 +14,12 @@ test "the trial is plotted at its own figures, and a dot can be clicked to try i
   ten_minutes = tab.bounding_box(css(".wait", text: "10 min"))
   expect (ring.y + ring.height / 2.0 - ten_minutes.y - ten_minutes.height / 2.0).abs() < 2.0
 
-  ticks = tab.bounding_boxes(css("#suggestions .count")).map(it => it.x + it.width / 2.0)
+  ticks = tab.bounding_boxes(css("#suggestions .count")).map(middle)
   expect text_of(tab, "#suggestions .count") == "0 50 100 150 200"
-  expect ((ring.x + ring.width / 2.0 - ticks[0]) / (ticks[1] - ticks[0]) * 50.0).round() == 22.0
+  expect ((middle(ring) - ticks[0]) / (ticks[1] - ticks[0]) * 50.0).round() == 22.0
 
   tab.click(css(".candidate:last-of-type"))
-  expect tab.texts(css("#trial .totals dd")) == ["1 sec", "10"]
+  expect totals_in(tab, "trial") == ["1 sec", "10"]
 }
 
 // Reads the scales from the chart's own ticks.

@@ -1,7 +1,8 @@
 import test_tabs { BrowserTab, css, open_tab }
 import ./helpers {
-  enter_in, equal_terms, no_waits, pinned_lanes, pinned_waits, sample_pinned, sample_pinned_waits,
-  sample_trial, set_lane, text_of, trial_lanes, trial_waits,
+  arrived_in, crossings_in, enter_in, equal_terms, no_waits, pinned_lanes, pinned_waits,
+  sample_pinned, sample_pinned_waits, sample_trial, set_lane, tally_in, text_of, trial_lanes,
+  trial_waits,
 }
 import ./settings { Setting }
 
@@ -40,7 +41,8 @@ test "new traffic reaches the pinned plan only when it's asked for" {
   expect text_of(tab, "#pinned") == before and tab.is_visible(equal_terms)
 
   tab.click("Give it the trial’s")
-  expect text_of(tab, ".tally span:first-child") == "1,200 arrived 1,200 arrived"
+  expect arrived_in(tab, "pinned") == "1,200 arrived"
+    and arrived_in(tab, "trial") == "1,200 arrived"
   expect pinned_lanes(tab) == sample_pinned and not tab.is_visible(equal_terms)
 }
 
@@ -52,7 +54,8 @@ test "breaks count at every booth, and cash drops at cash booths" {
     "23% cash, 26% card, 51% tag. 3 breaks and 2 cash drops a shift.",
     "23% cash, 26% card, 51% tag. 1 break and 6 cash drops a shift.",
   ]
-  expect text_of(tab, ".totals div:last-child dd") == "178 {14 * (0 + 1 + 3) + 2 * (2 + 4)}"
+  expect crossings_in(tab, "pinned") == "178"
+  expect crossings_in(tab, "trial") == "{14 * (0 + 1 + 3) + 2 * (2 + 4)}"
   expect tab.is_visible(equal_terms)
 }
 
@@ -110,9 +113,9 @@ test "after a slider is interrupted, what shows is what gets pinned" {
   tab.finger_down("Vehicles slider", 48.0, 14.0)
   tab.finger_move("Vehicles slider", 15.0, 14.0)
   tab.cancel_touch()
-  shown = text_of(tab, "#trial .tally")
+  shown = tally_in(tab, "trial")
   tab.click("Pin this plan")
-  expect text_of(tab, "#pinned .tally") == shown
+  expect tally_in(tab, "pinned") == shown
 }
 
 test "Pin keeps the plan on show, even while a slider or a marker is still being dragged" {

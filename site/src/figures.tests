@@ -1,9 +1,10 @@
+import ./helpers { cash_drivers }
 import ./plan { Layout, Marker, sample }
 import ./traffic { Mix, Traffic, VehicleCount }
 
 test "a score has the average wait and everyone's crossings" {
-  traffic = Traffic { vehicles: 300, mix: Mix { cash: 100, card: 0, tag: 0 } }
-  figures = Figures(Plan { ..sample, traffic, layout: [:card, :closed, :cash, :card] })
+  figures =
+    Figures(Plan { ..sample, traffic: cash_drivers, layout: [:card, :closed, :cash, :card] })
   expect figures.score() == Score { wait: 598, crossings: 10 + 12, stranded: 0 }
   expect figures.refused_payments().is_empty()
 }

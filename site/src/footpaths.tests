@@ -1,12 +1,9 @@
 import test_tabs { BrowserTab, css, open_tab }
-import ./helpers { enter_in, set_lanes, text_of, toggle_stairs }
+import ./helpers {
+  both_totals, crossings_in, enter_in, marks, middle, set_lanes, text_of, toggle_stairs, totals_in,
+}
 
 with test_tabs
-
-// How many live lanes are marked on the way to each of the sample trial's booths.
-fn marks(tab: BrowserTab) -> List<Int> {
-  [1, 2, 3, 5, 6].map(booth => tab.count(css("#trial [data-booth='{booth}'] .crossing")))
-}
 
 fn building_side(tab: BrowserTab, panel: Str) -> Str {
   building = tab.bounding_box(css("#{panel} .building"))
@@ -30,7 +27,7 @@ test "with the building on the right, the headline judges both sets of lanes fro
   tab = open_tab("/")
   tab.click("Building on the right")
   expect marks(tab) == [7, 6, 5, 4, 3]
-  expect tab.texts(css(".totals dd")) == ["32 sec", "178", "56 sec", "218"]
+  expect both_totals(tab) == ["32 sec", "178", "56 sec", "218"]
   expect text_of(tab, "#trial .walk-note")
     == "Riskiest walk Lane 1’s collector crosses 7 live lanes each way on 5 trips: 70 crossings a shift."
   expected = "The trial plan adds 12 live-lane crossings a shift, "
@@ -44,7 +41,7 @@ test "with the building on the right, the headline judges both sets of lanes fro
 
   tab.click("Give it the trial’s")
   expect text_of(tab, "h1") == expected and building_side(tab, "pinned") == "right"
-  expect tab.texts(css("#pinned .totals dd")) == ["32 sec", "206"]
+  expect totals_in(tab, "pinned") == ["32 sec", "206"]
   expect text_of(tab, "#pinned .walk-note")
     == "Riskiest walk Lane 3’s collector crosses 6 live lanes each way on 5 trips: 60 crossings a shift."
 }
@@ -72,7 +69,7 @@ test "stairs at lane 6 serve the two farthest booths, before and after a reload"
   toggle_stairs(tab, [6])
   if each(false, true) { tab.reload() }
   expect marks(tab) == [0, 1, 2, 1, 0]
-  expect tab.texts(css(".totals dd")) == ["32 sec", "178", "56 sec", "32"]
+  expect both_totals(tab) == ["32 sec", "178", "56 sec", "32"]
   expect text_of(tab, "#trial .walk-note")
     == "Riskiest walk Lane 3’s collector crosses 2 live lanes each way on 3 trips: 12 crossings a shift."
   expect text_of(tab, "h1")
@@ -91,7 +88,7 @@ test "of equal crossings, the note picks the longer walk and then the higher lan
   tab = open_tab("/")
   toggle_stairs(tab, [7, 3])
   expect text_of(tab, "#trial .ways-in") == "Building on the left, with stairs at lanes 3 and 7."
-  expect tab.texts(css("#trial .totals dd")) == ["56 sec", "26"]
+  expect totals_in(tab, "trial") == ["56 sec", "26"]
   expect text_of(tab, "#trial .walk-note")
     == "Riskiest walk Lane 5’s collector crosses 1 live lane each way "
       + "from the stairs at lane 3, on 5 trips: 10 crossings a shift."
@@ -109,7 +106,7 @@ test "each footpath starts where its walk does, and the tunnel reaches the farth
   tab = open_tab("/")
   toggle_stairs(tab, [3, 7])
   islands = tab.bounding_boxes(css("#trial .lane")).map(it => it.x)
-  stairs = tab.bounding_boxes(css("#trial .stairs")).map(it => it.x + it.width / 2.0)
+  stairs = tab.bounding_boxes(css("#trial .stairs")).map(middle)
   expect stairs.size == 2
     and (stairs[0] - islands[2]).abs() < 1.0
     and (stairs[1] - islands[6]).abs() < 1.0
@@ -137,7 +134,7 @@ test "a collector walks over closed lanes from the building, though stairs are n
   tab = open_tab("/")
   set_lanes(tab, "Closed Closed Closed Cash Tag Card Tag Tag")
   toggle_stairs(tab, [5, 7])
-  expect text_of(tab, "#trial .totals div:last-child dd") == "6"
+  expect crossings_in(tab, "trial") == "6"
   building = tab.bounding_box(css("#trial .building"))
   expect_path(tab, building.x + building.width, 4)
   expect_path(tab, tab.bounding_boxes(css("#trial .lane"))[4].x, 6)

@@ -1,7 +1,7 @@
 import test_tabs { BrowserTab, css, open_tab, role, wait }
 import ./helpers {
-  enter_in, pinned_lanes, pinned_waits, sample_pinned, sample_pinned_waits, sample_trial,
-  sample_trial_waits, set_lane, text_of, trial_lanes, trial_waits,
+  average_in, enter_in, middle, pinned_lanes, pinned_waits, sample_pinned, sample_pinned_waits,
+  sample_trial, sample_trial_waits, set_lane, text_of, trial_lanes, trial_waits,
 }
 
 with test_tabs
@@ -116,7 +116,7 @@ test "however the page moves during a drag, the lane under the pointer is shown 
 
   wait(1s)
   dragged = tab.bounding_box(css(".dragged"))
-  pointer_x = dragged.x + dragged.width / 2.0
+  pointer_x = middle(dragged)
   lane = tab.bounding_boxes(css("#trial .lane")).find_last_where(it => it.x <= pointer_x)
     else panic("the pointer has left the road")
   var expected = sample_trial.words().list()
@@ -183,7 +183,7 @@ test "markers land on the right lanes when the building has moved the road" {
 
 fn expect_waits(tab: BrowserTab, by_payment: Str, average: Str) {
   expect trial_waits(tab) == by_payment and pinned_waits(tab) == sample_pinned_waits
-  expect text_of(tab, "#trial .totals div:first-child dd") == average
+  expect average_in(tab, "trial") == average
 }
 
 test "the trial's wait for each payment follows a marker before it's dropped" {

@@ -1,5 +1,5 @@
+import ./helpers { cash_drivers }
 import ./plan { Edit, Layout, Plan, sample }
-import ./traffic { Mix, Traffic }
 
 const usual = Score { wait: 100, crossings: 50, stranded: 0 }
 
@@ -46,8 +46,7 @@ test "stranding fewer drivers than the pinned plan is still stranding" {
 }
 
 fn with_cash_only(layout: Layout) -> Figures {
-  traffic = Traffic { vehicles: 300, mix: Mix { cash: 100, card: 0, tag: 0 } }
-  Figures(Plan { ..sample, traffic, layout })
+  Figures(Plan { ..sample, traffic: cash_drivers, layout })
 }
 
 test "the sentence is about the trial, and only describes a plan when both are the same" {

@@ -1,4 +1,5 @@
-import test_tabs { BrowserTab, css, role }
+import test_tabs { BoundingBox, BrowserTab, css, role }
+import ./traffic { Mix, Traffic }
 
 pub const sample_pinned = "Card Tag Cash Cash Tag Cash Card Card"
 pub const sample_trial = "Cash Cash Card Closed Cash Card Tag Tag"
@@ -11,6 +12,9 @@ pub const no_wait = "— Not all can pay"
 pub const no_waits = "Cash — · Card — · Tag —"
 pub const equal_terms = "The headline uses the trial’s traffic and trips for both plans."
 
+// Traffic that's easy to work out by hand. A driver comes every 12 seconds, and takes 16 to pay.
+pub const cash_drivers = Traffic { vehicles: 300, mix: Mix { cash: 100, card: 0, tag: 0 } }
+
 // The text of everything that matches, with spaces between.
 pub fn text_of(tab: BrowserTab, selector: Str) -> Text { tab.texts(css(selector)).join(" ") }
 
@@ -19,6 +23,35 @@ pub fn trial_lanes(tab: BrowserTab) -> Text { text_of(tab, "#trial .token") }
 
 pub fn pinned_waits(tab: BrowserTab) -> Text { text_of(tab, "#pinned .payment-waits") }
 pub fn trial_waits(tab: BrowserTab) -> Text { text_of(tab, "#trial .payment-waits") }
+
+// A panel's average wait, and then its crossings. `panel` is "pinned" or "trial".
+pub fn totals_in(tab: BrowserTab, panel: Str) -> List<Text> {
+  tab.texts(css("#{panel} .totals dd"))
+}
+
+pub fn both_totals(tab: BrowserTab) -> List<Text> {
+  totals_in(tab, "pinned") + totals_in(tab, "trial")
+}
+
+pub fn average_in(tab: BrowserTab, panel: Str) -> Text { totals_in(tab, panel)[0] }
+pub fn crossings_in(tab: BrowserTab, panel: Str) -> Text { totals_in(tab, panel)[1] }
+
+pub fn tally_in(tab: BrowserTab, panel: Str) -> Text { text_of(tab, "#{panel} .tally") }
+
+pub fn arrived_in(tab: BrowserTab, panel: Str) -> Text {
+  text_of(tab, "#{panel} .tally span:first-child")
+}
+
+pub fn stranded_in(tab: BrowserTab, panel: Str) -> Text {
+  text_of(tab, "#{panel} .tally span:last-child")
+}
+
+// How many live lanes are marked on the way to each of the sample trial's booths.
+pub fn marks(tab: BrowserTab) -> List<Int> {
+  [1, 2, 3, 5, 6].map(booth => tab.count(css("#trial [data-booth='{booth}'] .crossing")))
+}
+
+pub fn middle(box: BoundingBox) -> F64 { box.x + box.width / 2.0 }
 
 // The line beside the headline, given what the pinned lanes would do.
 pub fn caution(outcome: Str) -> Text {
@@ -55,8 +88,7 @@ pub fn enter_in(tab: BrowserTab, field: Str, text: Str) {
   tab.press("enter")
 }
 
-// Makes the trial a plan that's easy to work out by hand. A driver comes every 12 seconds to the
-// only cash booth, in lane 3, and takes 16 seconds to pay.
+// Gives the trial the traffic of `cash_drivers`, and just one cash booth, in lane 3.
 pub fn overload_one_booth(tab: BrowserTab) {
   enter_in(tab, "Vehicles", "300")
   enter_in(tab, "Cash %", "100")

@@ -1,5 +1,5 @@
 import test_tabs { BrowserTab, css, open_tab }
-import ./helpers { enter_in, set_lane, set_lanes, text_of, trial_waits }
+import ./helpers { average_in, enter_in, set_lane, set_lanes, text_of, totals_in, trial_waits }
 
 with test_tabs
 
@@ -17,7 +17,7 @@ test "on the narrowest phone, the worst queue's note is below the totals" {
   enter_in(tab, "Vehicles", "6000")
   expect text_of(tab, "#trial .queue-note")
     == "Worst queue Drivers in lane 5 wait up to 1 hr 7 min."
-  expect tab.texts(css("#trial .totals dd")) == ["20 min 16 sec", "76"]
+  expect totals_in(tab, "trial") == ["20 min 16 sec", "76"]
   expect_below_totals(tab, "trial")
 }
 
@@ -81,7 +81,7 @@ test "waits of hours can be read, clear the notes and leave the drawing where it
   enter_in(tab, "Lanes", "4")
   set_lanes(tab, "Cash Closed Closed Tag")
   expect trial_waits(tab) == "Cash 4 hr 43 min · Card 4 hr 45 min · Tag 46 min 30 sec"
-  expect text_of(tab, "#trial .totals div:first-child dd") == "2 hr 43 min"
+  expect average_in(tab, "trial") == "2 hr 43 min"
   expect_waits_to_fit(tab)
   expect drawing_offset(tab, "trial") == before
 }

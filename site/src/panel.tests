@@ -1,22 +1,21 @@
 import test_tabs { BoundingBox, BrowserTab, css, open_tab }
 import ./helpers {
-  cashless, enter_in, no_wait, no_waits, overload_one_booth, pinned_waits, sample_pinned_waits,
-  sample_trial_waits, set_lane, set_lanes, text_of, toggle_stairs, trial_waits,
+  average_in, both_totals, cashless, enter_in, middle, no_wait, no_waits, overload_one_booth,
+  pinned_waits, sample_pinned_waits, sample_trial_waits, set_lane, set_lanes, stranded_in, tally_in,
+  text_of, toggle_stairs, totals_in, trial_waits,
 }
 
 with test_tabs
-
-fn middle(box: BoundingBox) -> F64 { box.x + box.width / 2.0 }
 
 test "an overloaded booth's figures match those worked out by hand" {
   tab = open_tab("/")
   overload_one_booth(tab)
 
   // Each driver waits 4 seconds longer than the one before, so the 300th waits 1,196.
-  expect tab.texts(css("#trial .totals dd")) == ["9 min 58 sec", "22"]
+  expect totals_in(tab, "trial") == ["9 min 58 sec", "22"]
   expect text_of(tab, "#trial .queue-note")
     == "Worst queue Drivers in lane 3 wait up to 19 min 56 sec."
-  expect text_of(tab, "#trial .tally") == "300 arrived = 225 served + 75 queued + 0 with no lane"
+  expect tally_in(tab, "trial") == "300 arrived = 225 served + 75 queued + 0 with no lane"
   expect text_of(tab, "#trial .served") == "0 0 225 0"
   expect text_of(tab, "#trial .queued") == "0 0 75 0"
   expect text_of(tab, "#trial .overflow") == "+{75 - tab.count(css("#trial .worst .car"))}"
@@ -41,8 +40,8 @@ test "cars, crossings and leaders are drawn on the lanes that they're about" {
   cars = tab.bounding_boxes(css("#trial .car"))
   expect (middle(cars[0]) - middle(lanes[2])).abs() < 1.0
 
-  marks = tab.bounding_boxes(css("#trial .riskiest .crossing"))
-  expect marks.filter_map(mark => lanes.find_where(it => (middle(it) - middle(mark)).abs() < 1.0))
+  circles = tab.bounding_boxes(css("#trial .riskiest .crossing"))
+  expect circles.filter_map(mark => lanes.find_where(it => (middle(it) - middle(mark)).abs() < 1.0))
     == [0, 2]
 
   path = tab.bounding_box(css("#trial .riskiest path"))
@@ -65,7 +64,7 @@ test "closing every lane strands everyone, and the headline says so" {
   tab = open_tab("/")
   enter_in(tab, "Lanes", "4")
   set_lanes(tab, "Closed Closed Closed Closed")
-  expect text_of(tab, "#trial .tally") == "3,000 arrived = 0 served + 0 queued + 3,000 with no lane"
+  expect tally_in(tab, "trial") == "3,000 arrived = 0 served + 0 queued + 3,000 with no lane"
   expect text_of(tab, "#trial .stranded-note")
     == "Nowhere to pay No cash, card or tag lane for 3,000 vehicles."
   expect text_of(tab, "#trial .walk-note") == "Nobody crosses a live lane."
@@ -81,28 +80,27 @@ test "a plan with no lane for cash has no average wait, in either panel" {
   set_lanes(tab, cashless)
   expect text_of(tab, "h1")
     == "The trial plan leaves 690 drivers with no lane that takes their payment"
-  expect tab.texts(css("#trial .totals dd")) == [no_wait, "60"]
+  expect totals_in(tab, "trial") == [no_wait, "60"]
   expect trial_waits(tab) == no_waits and pinned_waits(tab) == sample_pinned_waits
-  expect text_of(tab, "#trial .tally")
-    == "3,000 arrived = 2,304 served + 6 queued + 690 with no lane"
+  expect tally_in(tab, "trial") == "3,000 arrived = 2,304 served + 6 queued + 690 with no lane"
 
   tab.click("Pin this plan")
   enter_in(tab, "Cash %", "0")
   expect text_of(tab, "h1")
     == "Drivers wait 9 sec on average, and collectors cross a live lane 60 times a shift"
-  expect tab.texts(css(".totals dd")) == [no_wait, "60", "9 sec", "60"]
+  expect both_totals(tab) == [no_wait, "60", "9 sec", "60"]
   expect pinned_waits(tab) == no_waits and trial_waits(tab) != no_waits
 }
 
 test "with every lane closed there's no average wait, even before anyone has come" {
   tab = open_tab("/")
   set_lanes(tab, "Closed ".repeat(8))
-  expect tab.texts(css("#trial .totals dd")) == [no_wait, "0"]
-  expect text_of(tab, "#trial .tally span:last-child") == "3,000 with no lane"
+  expect totals_in(tab, "trial") == [no_wait, "0"]
+  expect stranded_in(tab, "trial") == "3,000 with no lane"
 
   tab.type("Minute of the hour", "0")
-  expect tab.texts(css("#trial .totals dd")) == [no_wait, "0"]
-  expect text_of(tab, "#trial .tally span:last-child") == "0 with no lane"
+  expect totals_in(tab, "trial") == [no_wait, "0"]
+  expect stranded_in(tab, "trial") == "0 with no lane"
 }
 
 test "a wait is shown just when the hour's only driver can pay, wherever the replay is" {
@@ -120,7 +118,7 @@ test "a wait is shown just when the hour's only driver can pay, wherever the rep
     waits = no_waits.replace("{payment} —", if can_pay { "{payment} 0 sec" } else { "{payment} —" })
     for minute in ["0", "30", "60"] {
       tab.type("Minute of the hour", minute)
-      expect text_of(tab, ".totals div:first-child dd") == "{expected} {expected}"
+      expect average_in(tab, "pinned") == expected and average_in(tab, "trial") == expected
       expect pinned_waits(tab) == waits and trial_waits(tab) == waits
       expect tab.has_text(css(".lead"), " sec") == can_pay
     }
@@ -130,8 +128,8 @@ test "a wait is shown just when the hour's only driver can pay, wherever the rep
 test "with no traffic there are no queues, but open lanes are still live" {
   tab = open_tab("/")
   enter_in(tab, "Vehicles", "0")
-  expect tab.texts(css("#trial .totals dd")) == ["0 sec", "76"]
-  expect text_of(tab, "#trial .tally") == "0 arrived = 0 served + 0 queued + 0 with no lane"
+  expect totals_in(tab, "trial") == ["0 sec", "76"]
+  expect tally_in(tab, "trial") == "0 arrived = 0 served + 0 queued + 0 with no lane"
 }
 
 test "the heaviest traffic at a single booth is still counted exactly" {
@@ -140,9 +138,8 @@ test "the heaviest traffic at a single booth is still counted exactly" {
   enter_in(tab, "Vehicles", "6000")
 
   // One comes every 0.6 seconds, so each waits 15.4 longer than the last, up to 92,385.
-  expect text_of(tab, "#trial .tally")
-    == "6,000 arrived = 225 served + 5,775 queued + 0 with no lane"
-  expect tab.texts(css("#trial .totals dd")) == ["12 hr 50 min", "22"]
+  expect tally_in(tab, "trial") == "6,000 arrived = 225 served + 5,775 queued + 0 with no lane"
+  expect totals_in(tab, "trial") == ["12 hr 50 min", "22"]
   expect text_of(tab, "#trial .queue-note")
     == "Worst queue Drivers in lane 3 wait up to 25 hr 40 min."
 }
@@ -178,7 +175,7 @@ test "the note says that nobody crosses just when no booth is beyond an open lan
 
 fn expect_sample_waits(tab: BrowserTab) {
   expect pinned_waits(tab) == sample_pinned_waits and trial_waits(tab) == sample_trial_waits
-  expect tab.texts(css(".totals div:first-child dd")) == ["32 sec", "56 sec"]
+  expect average_in(tab, "pinned") == "32 sec" and average_in(tab, "trial") == "56 sec"
 }
 
 test "each payment's wait is the same in the replay, with another way in, and in print" {
@@ -219,6 +216,5 @@ test "a payment that nobody brings has a dash, whatever its share" {
   enter_in(tab, "Vehicles", "2")
   expect trial_waits(tab) == "Cash — · Card 0 sec · Tag 0 sec"
   enter_in(tab, "Vehicles", "0")
-  expect trial_waits(tab) == no_waits
-    and text_of(tab, "#trial .totals div:first-child dd") == "0 sec"
+  expect trial_waits(tab) == no_waits and average_in(tab, "trial") == "0 sec"
 }

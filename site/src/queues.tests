@@ -1,3 +1,4 @@
+import ./helpers { cash_drivers }
 import ./plan { Layout }
 import ./traffic { Mix, Traffic, ms_per_hour }
 
@@ -6,9 +7,7 @@ fn all_at_once(payments: [Payment]) -> List<Vehicle> {
 }
 
 test "an overloaded booth falls four seconds further behind with each vehicle" {
-  // One arrives every 12 seconds, and takes 16 to pay.
-  vehicles = Traffic { vehicles: 300, mix: Mix { cash: 100, card: 0, tag: 0 } }.arrivals()
-  flow = run([:closed, :cash, :tag], vehicles, ms_per_hour)
+  flow = run([:closed, :cash, :tag], cash_drivers.arrivals(), ms_per_hour)
   expect (flow.served(), flow.queued(), flow.stranded) == (225, 75, 0)
   expect flow.average_wait() == 299 * 4 / 2
   expect flow.worst_lane() == 1

@@ -1,5 +1,5 @@
 import test_tabs { css, open_tab, wait }
-import ./helpers { overload_one_booth, text_of }
+import ./helpers { overload_one_booth, tally_in, text_of, totals_in }
 
 with test_tabs
 
@@ -7,10 +7,9 @@ test "partway through, the drawing counts what has arrived and the totals keep t
   tab = open_tab("/")
   overload_one_booth(tab)
   tab.type("Minute of the hour", "4")
-  expect text_of(tab, "#trial .tally")
-    == "At 4 min: 20 arrived = 15 served + 5 queued + 0 with no lane"
+  expect tally_in(tab, "trial") == "At 4 min: 20 arrived = 15 served + 5 queued + 0 with no lane"
   expect tab.count(css("#trial .car")) == 5
-  expect tab.texts(css("#trial .totals dd")) == ["9 min 58 sec", "22"]
+  expect totals_in(tab, "trial") == ["9 min 58 sec", "22"]
 }
 
 test "the hour plays from its start, can be paused, and ends where it began" {

@@ -1,7 +1,8 @@
 import random
 import ./figures { Figures }
+import ./helpers { cash_drivers }
 import ./plan { CollectorCount, LaneCount, Shift, Side, sample, takes }
-import ./traffic { Mix, Traffic }
+import ./traffic { Traffic }
 
 fn finished(plaza: Plan) -> Search {
   var search = Search(plaza.cleared())
@@ -15,7 +16,7 @@ fn best_for(lane_count: LaneCount, traffic: Traffic) -> List<Candidate> {
 }
 
 test "with only cash to take, each booth that's added costs crossings and saves waiting" {
-  best = best_for(4, Traffic { vehicles: 300, mix: Mix { cash: 100, card: 0, tag: 0 } })
+  best = best_for(4, cash_drivers)
   expect best.map(it => (it.score.crossings, it.score.wait)) == [(0, 598), (10, 1), (30, 0)]
 }
 

@@ -7,6 +7,7 @@ import ./figures { Figures }
 import ./headline
 import ./helpers {
   caution, crash_and_reopen, enter_in, no_wait, set_lane, text_of, toggle_holds, toggle_stairs,
+  totals_in,
 }
 import ./plan {
   CollectorCount, LaneCount, Marker, Plan, Side, TripCount, max_collectors, max_lanes, max_trips,
@@ -36,8 +37,6 @@ type Step =
   | redo
   | reload
   | crash
-
-type Steps = List<Step> where it.size <= 10
 
 data Pair { pinned: Plan, trial: Plan }
 data Model { now: Pair, past: List<Pair> = [], future: List<Pair> = [] }
@@ -135,7 +134,7 @@ fn expect_panel(tab: BrowserTab, id: Str, expected: Plan) {
   (flow, score, mix) = (figures.flow, figures.score(), expected.traffic.mix)
   expect text_of(tab, "#{id} .token") == expected.layout.map(it => it.label).join(" ")
   average = if flow.stranded == 0 { duration(score.wait) } else { no_wait }
-  expect text_of(tab, "#{id} .totals dd") == "{average} {score.crossings.with_commas()}"
+  expect totals_in(tab, id) == [average, score.crossings.with_commas()]
   waits = Payment.all.map(payment => {
     has_wait = flow.stranded == 0 and expected.traffic.paying(payment) > 0
     "{payment.label} {if has_wait { duration(flow.paying(payment).average_wait()) } else { "—" }}"

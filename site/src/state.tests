@@ -1,23 +1,23 @@
 import json
 import test_tabs { BrowserTab, css, open_blank_tab, open_tab }
 import ./helpers {
-  crash_and_reopen, enter_in, pinned_lanes, sample_pinned, sample_trial, set_lane, text_of,
-  trial_lanes,
+  arrived_in, crash_and_reopen, crossings_in, enter_in, pinned_lanes, sample_pinned, sample_trial,
+  set_lane, tally_in, text_of, trial_lanes,
 }
 
 with test_tabs
 
 test "pinning copies the trial, and later edits leave the pinned plan alone" {
   tab = open_tab("/")
-  tally = text_of(tab, "#trial .tally")
+  tally = tally_in(tab, "trial")
   tab.click("Pin this plan")
-  expect pinned_lanes(tab) == sample_trial and text_of(tab, "#pinned .tally") == tally
+  expect pinned_lanes(tab) == sample_trial and tally_in(tab, "pinned") == tally
   expect tab.is_disabled("Pin this plan")
 
   before = text_of(tab, "#pinned")
   set_lane(tab, 1, "Closed")
   expect trial_lanes(tab) == "Closed Cash Card Closed Cash Card Tag Tag"
-  expect text_of(tab, "#trial .tally") != tally
+  expect tally_in(tab, "trial") != tally
   expect text_of(tab, "#pinned") == before
 }
 
@@ -87,7 +87,7 @@ test "plans that an earlier version saved are taken over" {
   set_lane(tab, 1, "Closed")
   if each(true, false) { crash_and_reopen(tab) } else { tab.reload() }
   expect pinned_lanes(tab) == "Tag Cash Closed Card" and trial_lanes(tab) == "Closed Cash Card Tag"
-  expect text_of(tab, ".tally span:first-child") == "400 arrived 500 arrived"
+  expect arrived_in(tab, "pinned") == "400 arrived" and arrived_in(tab, "trial") == "500 arrived"
 }
 
 test "an earlier save has the building on the left, no stairs, no holds and 10 collectors" {
@@ -96,7 +96,8 @@ test "an earlier save has the building on the left, no stairs, no holds and 10 c
   tab.reload()
   expect text_of(tab, "#pinned :is(.crew, .ways-in)")
     == "Needs 2 collectors, with 10 on duty. Building on the left, with no stairs."
-  expect text_of(tab, ".totals div:last-child dd") == "14 22" and tab.count(css(".lock")) == 0
+  expect crossings_in(tab, "pinned") == "14" and crossings_in(tab, "trial") == "22"
+  expect tab.count(css(".lock")) == 0
 }
 
 test "two tabs share the plans, and one can't undo the other's work" {

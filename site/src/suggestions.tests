@@ -1,7 +1,7 @@
 import test_tabs { BrowserTab, css, open_tab, wait }
 import ./helpers {
-  enter_in, overload_one_booth, pinned_lanes, sample_pinned, set_lane, text_of, toggle_holds,
-  toggle_stairs, trial_lanes,
+  enter_in, overload_one_booth, pinned_lanes, sample_pinned, set_lane, stranded_in, text_of,
+  toggle_holds, toggle_stairs, totals_in, trial_lanes,
 }
 
 with test_tabs
@@ -15,7 +15,7 @@ test "trying a suggestion gives the trial the lanes and the figures that were li
 
   tab.click("Try the layout with 10 crossings")
   expect trial_lanes(tab) == text_of(tab, "tr:has(.on-trial) .token")
-  expect tab.texts(css("#trial .totals dd")) == ["1 sec", "10"]
+  expect totals_in(tab, "trial") == ["1 sec", "10"]
   expect pinned_lanes(tab) == sample_pinned
 }
 
@@ -63,7 +63,7 @@ test "suggestions keep the held lanes, and a larger crew brings more of them" {
 
   tab.click("Try the layout with 68 crossings")
   expect trial_lanes(tab) == "Cash Tag Cash Card Tag Card Tag Closed"
-  expect tab.texts(css("#trial .totals dd")) == ["4 min 28 sec", "68"]
+  expect totals_in(tab, "trial") == ["4 min 28 sec", "68"]
   expect tab.count(css(":is(#lane-2, #lane-5, #lane-8) .lock")) == 3 and listed(tab) == for_four
 
   enter_in(tab, "Collectors", "5")
@@ -111,6 +111,6 @@ test "the first suggestion has no crossings when closing lanes before a held boo
   expect first[1] == "0" and first[0].words().list()[4] == "Cash"
 
   tab.click("Try the layout with 0 crossings")
-  expect trial_lanes(tab) == first[0] and tab.texts(css("#trial .totals dd")) == [first[2], "0"]
-  expect text_of(tab, "#trial .tally span:last-child") == "0 with no lane"
+  expect trial_lanes(tab) == first[0] and totals_in(tab, "trial") == [first[2], "0"]
+  expect stranded_in(tab, "trial") == "0 with no lane"
 }

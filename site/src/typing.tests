@@ -1,5 +1,8 @@
 import test_tabs { BrowserTab, css, open_blank_tab, open_tab }
-import ./helpers { enter_in, pinned_lanes, sample_trial, set_lane, text_of, trial_lanes }
+import ./helpers {
+  arrived_in, average_in, enter_in, pinned_lanes, sample_trial, set_lane, text_of, totals_in,
+  trial_lanes,
+}
 import ./settings { Setting }
 
 with test_tabs
@@ -29,8 +32,10 @@ test "by touch, a slider overrides a number that was typed before it, and that's
 
   tab.tap("Pin this plan")
   for _ in 0..2 {
-    expect text_of(tab, ".tally span:first-child") == "6,000 arrived 6,000 arrived"
-    expect text_of(tab, ".totals div:first-child dd") == "20 min 16 sec 20 min 16 sec"
+    for panel in ["pinned", "trial"] {
+      expect arrived_in(tab, panel) == "6,000 arrived" and average_in(tab, panel) == "20 min 16 sec"
+    }
+
     tab.reload()
   }
 }
@@ -60,14 +65,14 @@ test "by touch, a typed number is entered before a marker is dragged" {
   tab.finger_down("Cash marker", 20.0, 20.0)
   tab.finger_move(css("#lane-4"), 10.0, 15.0)
   tab.finger_up()
-  expect text_of(tab, "#trial .totals dd") == "8 sec 122"
+  expect totals_in(tab, "trial") == ["8 sec", "122"]
   tab.tap(css("h1"))
-  expect text_of(tab, "#trial .totals dd") == "8 sec 122"
+  expect totals_in(tab, "trial") == ["8 sec", "122"]
 
-  for (vehicles, totals) in [("2400", "13 sec 76"), ("3000", "56 sec 76")] {
+  for (vehicles, average) in [("2400", "13 sec"), ("3000", "56 sec")] {
     tab.tap("Undo")
     expect trial_lanes(tab) == sample_trial and tab.value("Vehicles") == vehicles
-    expect text_of(tab, "#trial .totals dd") == totals
+    expect totals_in(tab, "trial") == [average, "76"]
   }
 }
 
@@ -140,7 +145,7 @@ test "whatever has been typed, a finger on any slider or marker ends as a mouse 
 }
 
 fn arrived_and_wait(tab: BrowserTab) -> Text {
-  text_of(tab, "#trial :is(.totals div:first-child dd, .tally span:first-child)")
+  "{average_in(tab, "trial")} {arrived_in(tab, "trial")}"
 }
 
 test "the keys undo and redo a number that was entered as the page writes it" {
