@@ -1,4 +1,4 @@
-import test_tabs { BrowserTab, css, open_tab, wait }
+import test_tabs { BrowserTab, css, open_tab, role, wait }
 import ./helpers {
   cashless, enter_in, middle, overload_one_booth, pin_wider_plan, set_lane, set_lanes, text_of,
   totals_in,
@@ -20,6 +20,19 @@ test "the trial is plotted at its own figures, and a dot can be clicked to try i
 
   tab.click(css(".candidate:last-of-type"))
   expect totals_in(tab, "trial") == ["1 sec", "10"]
+}
+
+test "a dot's tip gives its figures" {
+  set_time_limit(120s)
+  tab = open_tab("/")
+  wait(2s)
+
+  // Scrolling closes a tip, so the chart is brought into view first.
+  tab.hover(css("#suggestions svg[role=img]"))
+  wait(1s)
+  tab.hover(css(".candidate:last-of-type"))
+  wait(1s)
+  expect tab.texts(role(:tooltip)) == ["182 crossings, 5 sec. Click to try it."]
 }
 
 // Reads the scales from the chart's own ticks.

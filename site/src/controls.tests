@@ -1,8 +1,8 @@
 import test_tabs { BrowserTab, css, open_tab }
 import ./helpers {
-  arrived_in, crossings_in, enter_in, equal_terms, no_waits, pinned_lanes, pinned_waits,
-  sample_pinned, sample_pinned_waits, sample_trial, set_lane, tally_in, text_of, trial_lanes,
-  trial_waits,
+  arrived_in, both_totals, cash_in_lane_4, crossings_in, enter_in, equal_terms, no_waits,
+  pinned_lanes, pinned_waits, sample_pinned, sample_pinned_waits, sample_trial, set_lane, tally_in,
+  text_of, trial_lanes, trial_waits,
 }
 import ./settings { Setting }
 
@@ -25,6 +25,21 @@ test "a number out of range is refused, with the reason" {
   enter_in(tab, "Vehicles", each("6001", "-1"))
   expect tab.is_visible("Vehicles must be from 0 to 6,000.")
   expect tab.value("Vehicles") == "3000" and tab.is_disabled("Undo")
+}
+
+test "each setting names its own range when it refuses a number" {
+  tab = open_tab("/")
+  for (field, text, reason) in [
+    ("Lanes", "11", "Lanes must be from 4 to 10."),
+    ("Tag %", "101", "Tag % must be from 0 to 100."),
+    ("Cash drops", "13", "Cash drops must be from 0 to 12."),
+  ] {
+    enter_in(tab, field, text)
+    expect tab.is_visible(reason)
+  }
+
+  expect ["Lanes", "Tag %", "Cash drops"].map(it => tab.value(it)) == ["8", "51", "2"]
+  expect tab.is_disabled("Undo")
 }
 
 test "a field that's left blank or unreadable goes back to its number" {
@@ -138,6 +153,21 @@ test "Pin keeps the plan on show, even while a slider or a marker is still being
   expect text_of(tab, "#trial {parts}") == shown
 }
 
+test "pinning in the middle of a drag is two steps, the drop and then the pin" {
+  tab = open_tab("/")
+  tab.finger_down("Cash marker", 20.0, 20.0)
+  tab.finger_move(css("#lane-4"), 10.0, 15.0)
+  tab.press_in("Pin this plan", "enter")
+  tab.finger_up()
+  expect pinned_lanes(tab) == cash_in_lane_4 and trial_lanes(tab) == cash_in_lane_4
+  expect both_totals(tab) == ["13 sec", "122", "13 sec", "122"]
+
+  tab.click("Undo")
+  expect pinned_lanes(tab) == sample_pinned and trial_lanes(tab) == cash_in_lane_4
+  tab.click("Undo")
+  expect trial_lanes(tab) == sample_trial and tab.is_disabled("Undo")
+}
+
 test "Ctrl+Z brings back the lanes that a typed number removed" {
   tab = open_tab("/")
   enter_in(tab, "Lanes", "4")
@@ -215,6 +245,16 @@ test "an arrow key that's held for a thousand vehicles is one step" {
   tab.click("Redo")
   tab.click("Redo")
   expect tab.value("Vehicles") == "4000"
+}
+
+test "one Ctrl+Z brings back all the shares that a repeating key moved" {
+  set_time_limit(120s)
+  tab = open_tab("/")
+  tab.focus("Cash % slider")
+  hold_key(tab, "right", 80)
+  expect shares(tab) == ["100", "0", "0"]
+  tab.press("ctrl+z")
+  expect shares(tab) == ["23", "26", "51"] and tab.is_disabled("Undo")
 }
 
 test "separate presses of an arrow key are separate steps" {

@@ -139,3 +139,17 @@ test "a collector walks over closed lanes from the building, though stairs are n
   expect_path(tab, building.x + building.width, 4)
   expect_path(tab, tab.bounding_boxes(css("#trial .lane"))[4].x, 6)
 }
+
+test "the tunnel is only named where there's room" {
+  tab = open_tab("/")
+  toggle_stairs(tab, [1])
+  expect tab.count(css("#trial .tunnel")) == 1 and tab.count(css(".tunnel text")) == 0
+
+  toggle_stairs(tab, [1, 3, 5, 6])
+  expect text_of(tab, "#trial .tunnel text") == "Tunnel"
+  expect text_of(tab, "#trial .ways-in") == "Building on the left, with stairs at lanes 3, 5 and 6."
+  expect totals_in(tab, "trial") == ["56 sec", "10"]
+  expect text_of(tab, "h1")
+    == "The trial plan spares collectors 18 live-lane crossings a shift, "
+      + "but costs the average driver 24 sec more"
+}

@@ -3,6 +3,7 @@ import ./traffic { Mix, Traffic }
 
 pub const sample_pinned = "Card Tag Cash Cash Tag Cash Card Card"
 pub const sample_trial = "Cash Cash Card Closed Cash Card Tag Tag"
+pub const cash_in_lane_4 = "Cash Cash Card Cash Cash Card Tag Tag"
 pub const cashless = "Card Card Card Closed Card Card Tag Tag"
 
 pub const sample_pinned_waits = "Cash 2 min 3 sec · Card 8 sec · Tag 2 sec"

@@ -1,8 +1,8 @@
 import json
 import test_tabs { BrowserTab, css, open_blank_tab, open_tab }
 import ./helpers {
-  arrived_in, crash_and_reopen, crossings_in, enter_in, pinned_lanes, sample_pinned, sample_trial,
-  set_lane, tally_in, text_of, trial_lanes,
+  arrived_in, cash_in_lane_4, crash_and_reopen, crossings_in, enter_in, pinned_lanes, sample_pinned,
+  sample_trial, set_lane, tally_in, text_of, totals_in, trial_lanes,
 }
 
 with test_tabs
@@ -124,6 +124,24 @@ test "the page says so when it can't read the saved plans, until new ones are sa
   expect tab.is_visible("Your saved plans couldn’t be read.")
   set_lane(tab, 1, "Tag")
   expect not tab.is_visible("Your saved plans couldn’t be read.")
+}
+
+test "an earlier version's plans stand in for a damaged save, with a notice until the next step" {
+  var earlier = Desk()
+  earlier.apply(:place(:cash, 3))
+  tab = open_tab("/")
+  tab.store(:local, "toll-plaza-desk", json.encode(earlier))
+  tab.store(:unsent, "toll-plaza-desk", first_version_save.first_bytes(100))
+  tab.reload()
+  expect text_of(tab, ".unreadable")
+    == "Your saved plans couldn’t be read. Those below aren’t the ones that you left."
+  expect trial_lanes(tab) == cash_in_lane_4
+
+  set_lane(tab, 4, "Card")
+  expect tab.count(css(".unreadable")) == 0
+  tab.reload()
+  expect tab.count(css(".unreadable")) == 0
+  expect tab.is_visible("Lane 4: Card") and totals_in(tab, "trial") == ["29 sec", "110"]
 }
 
 test "however a save is damaged, other plans are never passed off as the saved ones" {

@@ -1,7 +1,7 @@
 import test_tabs { BrowserTab, css, open_tab, wait }
 import ./helpers {
-  enter_in, overload_one_booth, pinned_lanes, sample_pinned, set_lane, stranded_in, text_of,
-  toggle_holds, toggle_stairs, totals_in, trial_lanes,
+  enter_in, overload_one_booth, pinned_lanes, sample_pinned, sample_trial, set_lane, stranded_in,
+  text_of, toggle_holds, toggle_stairs, totals_in, trial_lanes,
 }
 
 with test_tabs
@@ -113,4 +113,23 @@ test "the first suggestion has no crossings when closing lanes before a held boo
   tab.click("Try the layout with 0 crossings")
   expect trial_lanes(tab) == first[0] and totals_in(tab, "trial") == [first[2], "0"]
   expect stranded_in(tab, "trial") == "0 with no lane"
+}
+
+test "sorted by wait, a row that's tried keeps its place, and is one step" {
+  set_time_limit(120s)
+  tab = open_tab("/")
+  wait(2s)
+  tab.click("Average wait")
+  rows = listed(tab)
+  expect rows.size == 15
+  expect rows[0].starts_with("182, 5 sec, ") and rows[14].starts_with("0, 1 hr 2 min, ")
+
+  tab.click("Try the layout with 182 crossings")
+  expect trial_lanes(tab) == "Cash Card Cash Tag Tag Cash Card Cash" and listed(tab) == rows
+  expect tab.texts(css("#suggestions td button")).first() == "On trial"
+  expect text_of(tab, "h1")
+    == "The trial plan cuts the average wait by 27 sec, but adds 4 live-lane crossings a shift"
+
+  tab.click("Undo")
+  expect trial_lanes(tab) == sample_trial and tab.is_disabled("Undo")
 }
