@@ -20,35 +20,6 @@ test "the shares always add up to a hundred" {
   expect shares(tab) == ["70", "0", "30"]
 }
 
-test "a number out of range is refused, with the reason" {
-  tab = open_tab("/")
-  enter_in(tab, "Vehicles", each("6001", "-1"))
-  expect tab.is_visible("Vehicles must be from 0 to 6,000.")
-  expect tab.value("Vehicles") == "3000" and tab.is_disabled("Undo")
-}
-
-test "each setting names its own range when it refuses a number" {
-  tab = open_tab("/")
-  for (field, text, reason) in [
-    ("Lanes", "11", "Lanes must be from 4 to 10."),
-    ("Tag %", "101", "Tag % must be from 0 to 100."),
-    ("Cash drops", "13", "Cash drops must be from 0 to 12."),
-  ] {
-    enter_in(tab, field, text)
-    expect tab.is_visible(reason)
-  }
-
-  expect ["Lanes", "Tag %", "Cash drops"].map(it => tab.value(it)) == ["8", "51", "2"]
-  expect tab.is_disabled("Undo")
-}
-
-test "a field that's left blank or unreadable goes back to its number" {
-  tab = open_tab("/")
-  tab.type("Vehicles", each("", "lots", "2.5"))
-  tab.focus("Breaks")
-  expect tab.value("Vehicles") == "3000" and tab.is_disabled("Undo")
-}
-
 test "new traffic reaches the pinned plan only when it's asked for" {
   tab = open_tab("/")
   before = text_of(tab, "#pinned")
@@ -166,41 +137,6 @@ test "pinning in the middle of a drag is two steps, the drop and then the pin" {
   expect pinned_lanes(tab) == sample_pinned and trial_lanes(tab) == cash_in_lane_4
   tab.click("Undo")
   expect trial_lanes(tab) == sample_trial and tab.is_disabled("Undo")
-}
-
-test "Ctrl+Z brings back the lanes that a typed number removed" {
-  tab = open_tab("/")
-  enter_in(tab, "Lanes", "4")
-  tab.press("ctrl+z")
-  tab.press("tab")
-  expect trial_lanes(tab) == sample_trial
-}
-
-test "the keys undo and redo any setting, from the control that set it" {
-  set_time_limit(120s)
-  tab = open_tab("/")
-  before = text_of(tab, ".panel")
-  for setting in Setting.all {
-    number = tab.value(setting.label)
-    for control in ["{setting.label}", "{setting.label} slider"] {
-      enter_in(tab, control, "5")
-      after = text_of(tab, ".panel")
-      expect after != before
-      tab.press_in(control, "ctrl+z")
-      expect text_of(tab, ".panel") == before and tab.value(control) == number
-      tab.press_in(control, "ctrl+shift+z")
-      expect text_of(tab, ".panel") == after and tab.value(control) == "5"
-      tab.click("Undo")
-    }
-  }
-}
-
-test "while a number is being typed, Ctrl+Z leaves the plans alone" {
-  tab = open_tab("/")
-  tab.click("Pin this plan")
-  tab.type("Vehicles", each("12", "", "lots"))
-  tab.press("ctrl+z")
-  expect pinned_lanes(tab) == sample_trial
 }
 
 test "too few collectors leave the trial short, and change nothing else" {

@@ -1,11 +1,40 @@
 import test_tabs { BrowserTab, css, open_blank_tab, open_tab }
 import ./helpers {
-  arrived_in, average_in, enter_in, pinned_lanes, sample_trial, set_lane, text_of, totals_in,
-  trial_lanes,
+  arrived_in, average_in, cash_in_lane_4, enter_in, pinned_lanes, sample_trial, set_lane, text_of,
+  totals_in, trial_lanes,
 }
 import ./settings { Setting }
 
 with test_tabs
+
+test "a number out of range is refused, with the reason" {
+  tab = open_tab("/")
+  enter_in(tab, "Vehicles", each("6001", "-1"))
+  expect tab.is_visible("Vehicles must be from 0 to 6,000.")
+  expect tab.value("Vehicles") == "3000" and tab.is_disabled("Undo")
+}
+
+test "each setting names its own range when it refuses a number" {
+  tab = open_tab("/")
+  for (field, text, reason) in [
+    ("Lanes", "11", "Lanes must be from 4 to 10."),
+    ("Tag %", "101", "Tag % must be from 0 to 100."),
+    ("Cash drops", "13", "Cash drops must be from 0 to 12."),
+  ] {
+    enter_in(tab, field, text)
+    expect tab.is_visible(reason)
+  }
+
+  expect ["Lanes", "Tag %", "Cash drops"].map(it => tab.value(it)) == ["8", "51", "2"]
+  expect tab.is_disabled("Undo")
+}
+
+test "a field that's left blank or unreadable goes back to its number" {
+  tab = open_tab("/")
+  tab.type("Vehicles", each("", "lots", "2.5"))
+  tab.focus("Breaks")
+  expect tab.value("Vehicles") == "3000" and tab.is_disabled("Undo")
+}
 
 fn open_touch_screen(width: Int) -> BrowserTab {
   tab = open_blank_tab()
@@ -144,6 +173,25 @@ test "whatever has been typed, a finger on any slider or marker ends as a mouse 
   }
 }
 
+test "the keys undo and redo any setting, from the control that set it" {
+  set_time_limit(120s)
+  tab = open_tab("/")
+  before = text_of(tab, ".panel")
+  for setting in Setting.all {
+    number = tab.value(setting.label)
+    for control in ["{setting.label}", "{setting.label} slider"] {
+      enter_in(tab, control, "5")
+      after = text_of(tab, ".panel")
+      expect after != before
+      tab.press_in(control, "ctrl+z")
+      expect text_of(tab, ".panel") == before and tab.value(control) == number
+      tab.press_in(control, "ctrl+shift+z")
+      expect text_of(tab, ".panel") == after and tab.value(control) == "5"
+      tab.click("Undo")
+    }
+  }
+}
+
 fn arrived_and_wait(tab: BrowserTab) -> Text {
   "{average_in(tab, "trial")} {arrived_in(tab, "trial")}"
 }
@@ -158,9 +206,9 @@ test "the keys undo and redo a number that was entered as the page writes it" {
   expect arrived_and_wait(tab) == "13 sec 2,400 arrived"
 }
 
-test "Ctrl+Z brings back the lanes that a number with a zero or a space removed" {
+test "Ctrl+Z brings back the lanes that a typed number removed, even with a zero or a space" {
   tab = open_tab("/")
-  enter_in(tab, "Lanes", each("04", "4 "))
+  enter_in(tab, "Lanes", each("4", "04", "4 "))
   tab.press("ctrl+z")
   tab.press("tab")
   expect trial_lanes(tab) == sample_trial and tab.is_enabled("Redo")
@@ -169,9 +217,11 @@ test "Ctrl+Z brings back the lanes that a number with a zero or a space removed"
 test "Ctrl+Z undoes just the typing of a number that hasn't been entered" {
   tab = open_tab("/")
   set_lane(tab, 4, "Cash")
-  tab.type("Vehicles", each("24", "3,000"))
+  tab.click("Pin this plan")
+  tab.type("Vehicles", each("12", "24", "3,000", "", "lots"))
   tab.press("ctrl+z")
-  expect tab.value("Vehicles") == "3000" and tab.is_visible("Lane 4: Cash")
+  expect tab.value("Vehicles") == "3000"
+  expect pinned_lanes(tab) == cash_in_lane_4 and trial_lanes(tab) == cash_in_lane_4
 }
 
 // What shows after each key, when the text is typed after one earlier step.
