@@ -6,8 +6,8 @@ import ./arranging
 import ./controls { Controls }
 import ./desk { Desk }
 import ./hand
-import ./headline
 import ./keys
+import ./lead { Lead }
 import ./markers { FixedMarkers }
 import ./method { Method }
 import ./panel { Panel }
@@ -30,7 +30,7 @@ claim never uses Storage.set except [state.save]
 
 // Only the controls that are meant for those steps can take them.
 claim never uses Desk.pin except [PinButton]
-claim never uses Desk.match_conditions except [MatchButton]
+claim never uses Desk.match_conditions except [lead.MatchButton]
 claim never uses Desk.reset except [Toolbar]
 claim never uses undo.History.undo except [Toolbar, keys.run_shortcut]
 claim never uses undo.History.redo except [Toolbar, keys.run_shortcut]
@@ -84,35 +84,9 @@ view PinButton(disabled: Bool) {
   </button>
 }
 
-view MatchButton() {
-  <button class="link" on.click={state.match_conditions()}>"Give it the trial’s"</button>
-}
-
 view UnreadableNotice() {
   <p class="unreadable" role="alert">
     <strong class="spot">"Your saved plans couldn’t be read. "</strong>
     "Those below aren’t the ones that you left."
   </p>
-}
-
-view Lead() {
-  <div class="lead">
-    <h1 aria-live="polite">{headline.on_equal_terms(state.baseline, state.trial)}</h1>
-    if state.pinned.plan.has_conditions_of(state.trial.plan) {
-      <p>
-        "Every staffed booth is somewhere a person has to walk to. Drag markers onto the trial "
-        "plan, and see who pays for the change."
-      </p>
-    } else {
-      differences = headline.differences(state.pinned.plan, state.baseline.plan)
-      <p class="caution">
-        <strong class="spot">
-          "The headline uses the trial’s {differences.names} for both plans. "
-        </strong>
-        "{headline.explain(state.baseline.score())} "
-        "The pinned panel keeps {differences.kept}. "
-        <MatchButton/>
-      </p>
-    }
-  </div>
 }

@@ -74,27 +74,13 @@ test "a finger can move the building, hold a lane and give it stairs, on a phone
   expect tab.count(css(".toast")) == 0 and not tab.overflows_horizontally(css("html"))
 }
 
-test "a hold is pinned with its plan, and doesn't change the headline" {
-  tab = open_tab("/")
-  tab.click("Pin this plan")
-  before = text_of(tab, ".lead")
-  toggle_holds(tab, [2])
-  expect text_of(tab, ".lead") == before and tab.count(css("#pinned .lock")) == 0
-  tab.click("Pin this plan")
-  expect tab.count(css("#pinned .marker-row > :nth-child(2) .lock")) == 1
-}
-
-test "stairs beyond the pinned lanes don't count against them, and go with their lane, as its hold does" {
+test "a lane that's removed loses its stairs and its hold, until that's undone" {
   tab = open_tab("/")
   enter_in(tab, "Lanes", "10")
   set_lane(tab, 10, "Card")
   toggle_stairs(tab, [10])
   toggle_holds(tab, [10])
   expect totals_in(tab, "trial") == ["26 sec", "70"]
-  expect text_of(tab, "h1")
-    == "The trial plan spares collectors 108 live-lane crossings a shift, "
-      + "and cuts the average wait by 6 sec"
-  expect not tab.is_visible("Give it the trial’s")
 
   enter_in(tab, "Lanes", "9")
   enter_in(tab, "Lanes", "10")

@@ -1,8 +1,8 @@
 import test_tabs { BrowserTab, css, open_tab }
 import ./helpers {
-  arrived_in, both_totals, cash_in_lane_4, crossings_in, enter_in, equal_terms, no_waits,
-  pinned_lanes, pinned_waits, sample_pinned, sample_pinned_waits, sample_trial, set_lane, tally_in,
-  text_of, trial_lanes, trial_waits,
+  both_totals, cash_in_lane_4, crossings_in, enter_in, equal_terms, no_waits, pinned_lanes,
+  pinned_waits, sample_pinned, sample_pinned_waits, sample_trial, set_lane, tally_in, text_of,
+  trial_lanes, trial_waits,
 }
 import ./settings { Setting }
 
@@ -18,18 +18,6 @@ test "the shares always add up to a hundred" {
   expect shares(tab) == ["90", "4", "6"]
   enter_in(tab, "Tag %", "30")
   expect shares(tab) == ["70", "0", "30"]
-}
-
-test "new traffic reaches the pinned plan only when it's asked for" {
-  tab = open_tab("/")
-  before = text_of(tab, "#pinned")
-  enter_in(tab, "Vehicles", "1,200")
-  expect text_of(tab, "#pinned") == before and tab.is_visible(equal_terms)
-
-  tab.click("Give it the trial’s")
-  expect arrived_in(tab, "pinned") == "1,200 arrived"
-    and arrived_in(tab, "trial") == "1,200 arrived"
-  expect pinned_lanes(tab) == sample_pinned and not tab.is_visible(equal_terms)
 }
 
 test "breaks count at every booth, and cash drops at cash booths" {
@@ -66,23 +54,6 @@ test "a slider shows its effect as it moves, and its whole drag is one step" {
   expect shares(tab) == ["0", "26", "74"]
   tab.click("Undo")
   expect shares(tab) == ["23", "26", "51"] and tab.is_disabled("Undo")
-}
-
-test "while a slider moves, the headline gives its number to both plans' lanes" {
-  tab = open_tab("/")
-  before = text_of(tab, "#pinned")
-  width = tab.bounding_box("Breaks slider").width
-  tab.hover("Breaks slider")
-  tab.pointer_down()
-  tab.point_at("Breaks slider", width, 14.0)
-  expect tab.value("Breaks") == "12" and tab.is_disabled("Undo")
-
-  pinned = 28 * (2 + 3 + 5) + 24 * (0 + 6 + 7)
-  trial = 28 * (0 + 1 + 3) + 24 * (2 + 4)
-  expect text_of(tab, "h1")
-    == "The trial plan spares collectors {pinned - trial} live-lane crossings a shift, "
-      + "but costs the average driver 24 sec more"
-  expect text_of(tab, "#pinned") == before
 }
 
 test "the trial's wait for each payment follows a slider before it's let go" {

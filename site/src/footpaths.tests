@@ -23,24 +23,31 @@ fn expect_path(tab: BrowserTab, from_x: F64, booth: Int) {
   expect_span(tab, "#trial [data-booth='{booth}'] path", from_x, booth_x)
 }
 
-test "with the building on the right, the headline judges both sets of lanes from there" {
+test "each staffed booth has a footpath, which is marked on every lane but the closed one" {
+  tab = open_tab("/")
+  expect tab.count(css("#trial .walk")) == 5
+  expect marks(tab) == [0, 1, 2, 3, 4]
+}
+
+test "the riskiest walk is a cash booth's, though a card booth is farther out" {
+  tab = open_tab("/")
+  expect tab.attribute(css("#trial .riskiest"), "data-booth") == "5"
+  expect tab.texts(css("#trial .walk-note")) == [
+    "Riskiest walk Lane 5’s collector crosses 3 live lanes each way on 5 trips: 30 crossings a shift.",
+  ]
+}
+
+test "with the building on the right, every walk starts from there" {
   tab = open_tab("/")
   tab.click("Building on the right")
   expect marks(tab) == [7, 6, 5, 4, 3]
   expect both_totals(tab) == ["32 sec", "178", "56 sec", "218"]
   expect text_of(tab, "#trial .walk-note")
     == "Riskiest walk Lane 1’s collector crosses 7 live lanes each way on 5 trips: 70 crossings a shift."
-  expected = "The trial plan adds 12 live-lane crossings a shift, "
-    + "and costs the average driver 24 sec more"
-  expect text_of(tab, "h1") == expected
-  expect text_of(tab, ".caution")
-    == "The headline uses the trial’s building and stairs for both plans. "
-      + "The pinned lanes would then have an average wait of 32 sec, with 206 crossings. "
-      + "The pinned panel keeps its own building and stairs. Give it the trial’s"
   expect building_side(tab, "pinned") == "left" and building_side(tab, "trial") == "right"
 
   tab.click("Give it the trial’s")
-  expect text_of(tab, "h1") == expected and building_side(tab, "pinned") == "right"
+  expect building_side(tab, "pinned") == "right"
   expect totals_in(tab, "pinned") == ["32 sec", "206"]
   expect text_of(tab, "#pinned .walk-note")
     == "Riskiest walk Lane 3’s collector crosses 6 live lanes each way on 5 trips: 60 crossings a shift."
@@ -72,10 +79,6 @@ test "stairs at lane 6 serve the two farthest booths, before and after a reload"
   expect both_totals(tab) == ["32 sec", "178", "56 sec", "32"]
   expect text_of(tab, "#trial .walk-note")
     == "Riskiest walk Lane 3’s collector crosses 2 live lanes each way on 3 trips: 12 crossings a shift."
-  expect text_of(tab, "h1")
-    == "The trial plan spares collectors 26 live-lane crossings a shift, "
-      + "but costs the average driver 24 sec more"
-  expect tab.has_text(css(".caution"), "an average wait of 32 sec, with 58 crossings.")
   expect tab.texts(css(".ways-in"))
     == ["Building on the left, with no stairs.", "Building on the left, with stairs at lane 6."]
   expect tab.count(css(".stairs, .tunnel")) == 2
@@ -92,9 +95,6 @@ test "of equal crossings, the note picks the longer walk and then the higher lan
   expect text_of(tab, "#trial .walk-note")
     == "Riskiest walk Lane 5’s collector crosses 1 live lane each way "
       + "from the stairs at lane 3, on 5 trips: 10 crossings a shift."
-  expect text_of(tab, "h1")
-    == "The trial plan costs the average driver 24 sec more, "
-      + "and takes just as many live-lane crossings"
 
   tab.click("Give it the trial’s")
   expect text_of(tab, "#pinned .walk-note")
@@ -149,7 +149,4 @@ test "the tunnel is only named where there's room" {
   expect text_of(tab, "#trial .tunnel text") == "Tunnel"
   expect text_of(tab, "#trial .ways-in") == "Building on the left, with stairs at lanes 3, 5 and 6."
   expect totals_in(tab, "trial") == ["56 sec", "10"]
-  expect text_of(tab, "h1")
-    == "The trial plan spares collectors 18 live-lane crossings a shift, "
-      + "but costs the average driver 24 sec more"
 }

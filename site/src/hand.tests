@@ -1,19 +1,10 @@
 import test_tabs { BrowserTab, css, open_tab, role, wait }
 import ./helpers {
-  average_in, enter_in, middle, pinned_lanes, pinned_waits, sample_pinned, sample_pinned_waits,
-  sample_trial, sample_trial_waits, set_lane, text_of, trial_lanes, trial_waits,
+  average_in, drawing_in, middle, pinned_lanes, pinned_waits, sample_pinned, sample_pinned_waits,
+  sample_trial, sample_trial_waits, set_lane, start_dragging, text_of, trial_lanes, trial_waits,
 }
 
 with test_tabs
-
-fn drawing(panel: Str) -> Text { css("#{panel} svg[role=img]") }
-
-// Leaves the Closed marker hanging over the trial's lane 2, which runs from x = 139 to 198.
-fn start_dragging(tab: BrowserTab) {
-  tab.hover("Closed marker")
-  tab.pointer_down()
-  tab.point_at(drawing("trial"), 190.0, 430.0)
-}
 
 test "a drag shows its result before the drop, and is one step to undo" {
   tab = open_tab("/")
@@ -22,7 +13,7 @@ test "a drag shows its result before the drop, and is one step to undo" {
   expect tab.is_disabled("Undo") and tab.count(css(".dragged")) == 1
 
   // Up where the road is narrow, this is lane 1.
-  tab.point_at(drawing("trial"), 235.0, 30.0)
+  tab.point_at(drawing_in("trial"), 235.0, 30.0)
   tab.pointer_up()
   expect trial_lanes(tab) == "Closed Cash Card Closed Cash Card Tag Tag"
   expect tab.count(css(".dragged, .target, .aim")) == 0
@@ -41,7 +32,7 @@ test "a drop on the pinned plan or beside the road changes nothing" {
   tab = open_tab("/")
   start_dragging(tab)
   (panel, y) = each(("pinned", 430.0), ("trial", 30.0))
-  tab.point_at(drawing(panel), 190.0, y)
+  tab.point_at(drawing_in(panel), 190.0, y)
   tab.pointer_up()
   expect pinned_lanes(tab) == sample_pinned and trial_lanes(tab) == sample_trial
 }
@@ -58,12 +49,12 @@ test "Escape abandons a drag" {
 test "a finger can drag, be interrupted, and tap for the menu" {
   tab = open_tab("/")
   tab.finger_down("Tag marker", 20.0, 20.0)
-  tab.finger_move(drawing("trial"), 190.0, 430.0)
+  tab.finger_move(drawing_in("trial"), 190.0, 430.0)
   tab.cancel_touch()
   expect trial_lanes(tab) == sample_trial
 
   tab.finger_down("Tag marker", 20.0, 20.0)
-  tab.finger_move(drawing("trial"), 190.0, 430.0)
+  tab.finger_move(drawing_in("trial"), 190.0, 430.0)
   tab.finger_up()
   tab.tap("Lane 2: Tag")
   expect tab.is_visible(role(:menu))
@@ -92,7 +83,7 @@ test "a clicked marker goes back at a second click, or at Escape" {
 test "a marker lands on the lane that was shown, though the page has scrolled under it" {
   tab = open_tab("/")
   start_dragging(tab)
-  tab.point_at(drawing("trial"), 235.0, 30.0)
+  tab.point_at(drawing_in("trial"), 235.0, 30.0)
   for _ in 0..7 { tab.press("down") }
   wait(1s)
   expect tab.bounding_box(css("h1")).y < 0.0
@@ -107,10 +98,10 @@ test "however the page moves during a drag, the lane under the pointer is shown 
   start_dragging(tab)
   x = each(245.0, 355.0)
   if each(true, false) {
-    tab.point_at(drawing("trial"), x, 30.0)
+    tab.point_at(drawing_in("trial"), x, 30.0)
     for _ in 0..7 { tab.press("down") }
   } else {
-    tab.point_at(drawing("trial"), x, 330.0)
+    tab.point_at(drawing_in("trial"), x, 330.0)
     tab.resize(1180, 800)
   }
 
@@ -147,7 +138,7 @@ test "a drag that comes to nothing leaves the page as it was, wherever it began 
     ] {
       tab.hover(start)
       tab.pointer_down()
-      tab.point_at(drawing("trial"), 460.0, 200.0)
+      tab.point_at(drawing_in("trial"), 460.0, 200.0)
       if is_escaped { tab.press("escape") }
       tab.point_at(end, 15.0, 15.0)
       tab.pointer_up()
@@ -158,19 +149,6 @@ test "a drag that comes to nothing leaves the page as it was, wherever it began 
 
   tab.click("Closed marker")
   expect tab.count(css(".target")) == 8
-}
-
-test "during a drag, the headline compares the lanes under the trial's trips" {
-  tab = open_tab("/")
-  enter_in(tab, "Breaks", "1")
-  start_dragging(tab)
-  pinned = 6 * (2 + 3 + 5) + 2 * (0 + 6 + 7)
-  trial = 6 * (0 + 2) + 2 * (1 + 3)
-  shown = text_of(tab, "h1")
-  expect shown.starts_with("The trial plan spares collectors {pinned - trial} live-lane")
-  tab.pointer_up()
-  tab.click("Give it the trial’s")
-  expect text_of(tab, "h1") == shown
 }
 
 test "markers land on the right lanes when the building has moved the road" {

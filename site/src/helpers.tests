@@ -89,6 +89,15 @@ pub fn enter_in(tab: BrowserTab, field: Str, text: Str) {
   tab.press("enter")
 }
 
+pub fn drawing_in(panel: Str) -> Text { css("#{panel} svg[role=img]") }
+
+// Leaves the Closed marker hanging over the trial's lane 2, which runs from x = 139 to 198.
+pub fn start_dragging(tab: BrowserTab) {
+  tab.hover("Closed marker")
+  tab.pointer_down()
+  tab.point_at(drawing_in("trial"), 190.0, 430.0)
+}
+
 // Gives the trial the traffic of `cash_drivers`, and just one cash booth, in lane 3.
 pub fn overload_one_booth(tab: BrowserTab) {
   enter_in(tab, "Vehicles", "300")

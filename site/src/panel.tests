@@ -218,3 +218,10 @@ test "a payment that nobody brings has a dash, whatever its share" {
   enter_in(tab, "Vehicles", "0")
   expect trial_waits(tab) == no_waits and average_in(tab, "trial") == "0 sec"
 }
+
+test "closed lanes at the edge move the traffic, since the road meets the middle of the plaza" {
+  tab = open_tab("/")
+  tab.click("Copy to the trial")
+  enter_in(tab, "Lanes", "10")
+  expect both_totals(tab) == ["32 sec", "178", "25 sec", "178"]
+}
