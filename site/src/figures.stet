@@ -1,10 +1,12 @@
 // All that the page reports about one plan.
 import ./counts
+import ./distances
 import ./plan { Layout, Plan, Shift, takes }
 import ./queues { Flow }
 import ./traffic { Payment, Vehicle, ms_per_hour }
 import ./visits
 import ./walks { Walk }
+import ./ways
 
 pub const whole_hour = 60
 pub type Minute = Int where 0 <= it <= whole_hour
@@ -52,15 +54,15 @@ pub fn Figures.new(plan: Plan, minute: Minute = whole_hour) -> Figures uses noth
   claim counts.fit_vehicles(result.flow, plan.layout, came)
   claim if minute == whole_hour { counts.fit_traffic(result.flow, plan.layout, plan.traffic) }
 
-  claim walks.are_right(result.walks, plan.layout, plan.shift, plan.access)
+  claim ways.are_right(result.walks, plan.layout, plan.shift, plan.access)
   claim every walk in result.walks {
     every lane in walk.crossed { plan.layout[lane] != :closed }
   }
 
   // No collector has a way to her booth over fewer live lanes.
   claim every walk in result.walks {
-    every edge in walks.ways_in(plan.layout, plan.access) {
-      walk.crossed.size <= walks.open_between(plan.layout, edge, walk.booth).size
+    every edge in ways.edges_in(plan.layout, plan.access) {
+      walk.crossed.size <= ways.open_between(plan.layout, edge, walk.booth).size
     }
   }
 
@@ -83,7 +85,7 @@ pub spec fn Score.is_right_for(self, plan: Plan) -> Bool {
   vehicles = plan.traffic.arrivals()
   made = visits.of(plan.layout, vehicles)
   visits.is_average(@wait, made.sum(it => it.wait_ms()), made.size)
-    and @crossings == walks.total_crossings(plan.layout, plan.shift, plan.access)
+    and @crossings == distances.total_crossings(plan.layout, plan.shift, plan.access)
     and @stranded == vehicles.count(it => not visits.has_a_lane(plan.layout, it))
 }
 
@@ -102,7 +104,7 @@ pub spec fn are_totals_of(plan: Plan, flow: Flow, all_walks: [Walk]) -> Bool {
   flow.counts(visits.of(plan.layout, vehicles), ms_per_hour)
     and flow.stranded == vehicles.count(it => not visits.has_a_lane(plan.layout, it))
     and all_walks.sum(it => 2 * it.trips * it.crossed.size)
-      == walks.total_crossings(plan.layout, plan.shift, plan.access)
+      == distances.total_crossings(plan.layout, plan.shift, plan.access)
 }
 
 pub fn Figures.score(self) -> Score {

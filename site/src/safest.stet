@@ -1,5 +1,6 @@
 // Finds a layout with the fewest crossings there can be. Closing a lane never adds any, so one such
 // layout opens no more than a booth and a tag lane, apart from the lanes that are held.
+import ./distances
 import ./plan { LaneCount, Layout, Marker, Plan, collectors_needed, fits, takes }
 import ./traffic { Payment }
 import ./walks
@@ -10,7 +11,7 @@ pub data Safest { layout: Layout, crossings: Int }
 pub fn find(plaza: Plan, payments: [Payment]) -> Safest? {
   claim if result is some(found) {
     will_do(found.layout, plaza, payments)
-      and found.crossings == walks.total_crossings(found.layout, plaza.shift, plaza.access)
+      and found.crossings == distances.total_crossings(found.layout, plaza.shift, plaza.access)
   }
 
   claim every layout: Layout { is_as_safe(result, layout, plaza, payments) }
@@ -47,7 +48,7 @@ spec fn will_do(layout: [Marker], plaza: Plan, payments: [Payment]) -> Bool {
 spec fn is_as_safe(best: Safest?, layout: [Marker], plaza: Plan, payments: [Payment]) -> Bool {
   if will_do(layout, plaza, payments) {
     best is some(found)
-      and found.crossings <= walks.total_crossings(layout, plaza.shift, plaza.access)
+      and found.crossings <= distances.total_crossings(layout, plaza.shift, plaza.access)
   }
 }
 
@@ -103,11 +104,11 @@ proof fn the_rest_can_close(layout: Layout, plaza: Plan, payments: [Payment]) {
   spec sparse = needed_of(layout).layout(plaza)
   claim if will_do(layout, plaza, payments) {
     will_do(sparse, plaza, payments)
-      and walks.total_crossings(sparse, plaza.shift, plaza.access)
-        <= walks.total_crossings(layout, plaza.shift, plaza.access)
+      and distances.total_crossings(sparse, plaza.shift, plaza.access)
+        <= distances.total_crossings(layout, plaza.shift, plaza.access)
   }
 
   if will_do(layout, plaza, payments) {
-    walks.closing_adds_no_crossings(layout, sparse, plaza.shift, plaza.access)
+    distances.closing_adds_no_crossings(layout, sparse, plaza.shift, plaza.access)
   }
 }

@@ -2,9 +2,10 @@
 // starts from each mix of markers with the booths nearest the building or the stairs, and then
 // tries small changes to the best that it has found. Those can miss the layout with the fewest
 // crossings, so at the end it asks `safest` for that, and goes on from there if it's new.
+import ./distances
 import ./figures { Score }
 import ./frontier { Candidate, Frontier }
-import ./plan { Layout, Marker, Plan, collectors_needed, fits }
+import ./plan { Access, Layout, Marker, Plan, collectors_needed, fits }
 import ./queues
 import ./safest
 import ./traffic { Payment, Vehicle, ms_per_hour }
@@ -42,7 +43,7 @@ pub type Search {
 pub fn Search.new(plaza: Plan) -> Search {
   claim result.plaza == plaza
 
-  free_lanes = walks.nearest_first(plaza.layout, plaza.access).filter(it => not plaza.holds.has(it))
+  free_lanes = nearest_first(plaza.layout, plaza.access).filter(it => not plaza.holds.has(it))
   Search {
     best: Frontier(),
     plaza,
@@ -56,6 +57,15 @@ pub fn Search.new(plaza: Plan) -> Search {
   }
 }
 
+// All the lanes, in order of how far their islands are from the building or any stairs.
+fn nearest_first(layout: [Marker], access: Access) -> List<Int> {
+  edges = access.stairs + [walks.building_start(layout, access).edge]
+  lanes: List<Int> = List.filled_by(layout.size, lane => lane)
+  lanes.sorted_by(
+    lane => edges.map(it => (it - lane).abs()).min() else panic("the building is missing")
+  )
+}
+
 pub fn Search.tried_count(self) -> Int { @tried.size }
 
 // Does a little of the work, so that the page can go on responding. Returns false when it's over.
@@ -65,7 +75,7 @@ pub fn Search.advance(edit self, steps: Int) -> Bool {
   claim result or every layout: Layout {
     if fits(layout, @plaza) and @vehicles.all(it => visits.has_a_lane(layout, it)) {
       @best.kept.any(
-        it => it.score.crossings <= walks.total_crossings(layout, @plaza.shift, @plaza.access)
+        it => it.score.crossings <= distances.total_crossings(layout, @plaza.shift, @plaza.access)
       )
     }
   }

@@ -61,23 +61,23 @@ test "from the right, the longer of two walks with as many crossings has the low
 const trial: List<Marker> = [:cash, :cash, :card, :closed, :cash, :card, :tag, :tag]
 
 // Each walk's crossings, and the number of the lane whose stairs it uses, or 0 for the building.
-fn ways(layout: [Marker], access: Access) -> List<(Int, Int)> {
+fn ways_taken(layout: [Marker], access: Access) -> List<(Int, Int)> {
   to_booths(layout, shift, access)
     .map(it => (it.crossings(), if it.start.is_stairs { it.start.edge + 1 } else { 0 }))
 }
 
 test "each collector takes the way with the fewest live lanes, though another is shorter" {
-  expect ways(trial, Access { stairs: [5] }) == [(0, 0), (10, 0), (12, 0), (10, 6), (0, 6)]
-  expect ways([:closed, :closed, :closed, :cash, :tag, :card, :tag, :tag], Access {
+  expect ways_taken(trial, Access { stairs: [5] }) == [(0, 0), (10, 0), (12, 0), (10, 6), (0, 6)]
+  expect ways_taken([:closed, :closed, :closed, :cash, :tag, :card, :tag, :tag], Access {
     stairs: [4, 6],
   }) == [(0, 0), (6, 5)]
 }
 
 test "a tie goes to the fewest lanes, then to the building, then to the stairs further left" {
-  expect ways([:tag, :closed, :cash, :tag], Access { stairs: [3] }) == [(10, 4)]
-  expect ways([:cash, :tag], Access { stairs: [0] }) == [(0, 0)]
-  expect ways([:tag, :cash], Access { building: :right, stairs: [0] }) == [(10, 0)]
-  expect ways([:tag, :tag, :cash, :tag], Access { stairs: [1, 3] }) == [(10, 2)]
+  expect ways_taken([:tag, :closed, :cash, :tag], Access { stairs: [3] }) == [(10, 4)]
+  expect ways_taken([:cash, :tag], Access { stairs: [0] }) == [(0, 0)]
+  expect ways_taken([:tag, :cash], Access { building: :right, stairs: [0] }) == [(10, 0)]
+  expect ways_taken([:tag, :tag, :cash, :tag], Access { stairs: [1, 3] }) == [(10, 2)]
 }
 
 test "the walks agree with a collector who looks further and further from her booth" (
