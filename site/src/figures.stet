@@ -55,6 +55,9 @@ pub fn Figures.new(plan: Plan, minute: Minute = whole_hour) -> Figures uses noth
   claim if minute == whole_hour { counts.fit_traffic(result.flow, plan.layout, plan.traffic) }
 
   claim ways.are_right(result.walks, plan.layout, plan.shift, plan.access)
+
+  // A closed lane is never a live crossing. This doesn't use `ways`, so it alone catches a slip
+  // that's made both there and in `walks`, and lists a closed lane in place of an open one.
   claim every walk in result.walks {
     every lane in walk.crossed { plan.layout[lane] != :closed }
   }

@@ -16,9 +16,6 @@ fn verdict(pinned: Score, trial: Score) -> Verdict {
 
   // Closing every lane ends all waiting and all crossing, and that must never read as good news.
   claim (result == :strands) == (trial.stranded > 0)
-  claim if result == :better {
-    trial.wait <= pinned.wait and trial.crossings <= pinned.crossings
-  }
 
   claim (result == :rescues) == (pinned.stranded > 0 and trial.stranded <= 0)
   claim (result == :safer_but_slower) == (all_can_pay and is_safer and is_slower)

@@ -14,46 +14,24 @@ pub data Walk { key booth: Int, start: Start, crossed: List<Int>, trips: Int }
 // A round trip crosses each lane twice.
 pub fn Walk.crossings(self) -> Int { 2 * @trips * @crossed.size }
 
-// The walk is over the lanes in `left()..right()`, open or closed.
-fn Walk.left(self) -> Int { min(@start.edge, @booth) }
-fn Walk.right(self) -> Int { max(@start.edge, @booth) }
-pub fn Walk.length(self) -> Int { @right() - @left() }
+// How many lanes the walk goes over, open or closed.
+pub fn Walk.length(self) -> Int {
+  // `riskiest` shares this function with its claim about ties, so only this would catch a slip.
+  claim result == max(@start.edge, @booth) - min(@start.edge, @booth)
+
+  (@start.edge - @booth).abs()
+}
+
 pub fn Walk.goes_left(self) -> Bool { @booth < @start.edge }
 
 pub fn to_booths(layout: [Marker], shift: Shift, access: Access) -> List<Walk> {
-  // Each staffed booth has one walk, and there are no others.
-  claim result.size == layout.count(it => it.is_staffed)
-  claim every walk in result {
-    0 <= walk.booth < layout.size and layout[walk.booth].is_staffed
-  }
-
-  claim every i in 1..result.size { result[i - 1].booth < result[i].booth }
-
-  // A closed lane is never a live crossing, and no open lane on the way is overlooked.
-  claim every walk in result {
-    every lane in walk.crossed {
-      walk.left() <= lane < walk.right() and layout[lane] != :closed
-    }
-  }
-
-  claim every walk in result {
-    walk.crossed.size == layout[walk.left()..walk.right()].count(it => it != :closed)
-  }
-
-  claim every walk in result {
-    every i in 1..walk.crossed.size { walk.crossed[i - 1] < walk.crossed[i] }
-  }
-
+  // Each staffed booth has one walk, over just the open lanes on its best way.
   claim ways.are_right(result, layout, shift, access)
   claim result.sum(it => 2 * it.trips * it.crossed.size)
     == distances.total_crossings(layout, shift, access)
 
   var walks = List<Walk>()
   for booth, marker in layout {
-    invariant every walk in walks {
-      0 <= walk.start.edge <= layout.size and 0 <= walk.booth < booth
-    }
-
     invariant walks.sum(it => 2 * it.trips * it.crossed.size)
       == distances.crossings_from(distances.entrances(layout, access), layout[..booth], shift)
 
@@ -71,13 +49,6 @@ pub fn to_booths(layout: [Marker], shift: Shift, access: Access) -> List<Walk> {
 fn best_walk(layout: [Marker], access: Access, booth: Int, trips: Int) -> Walk {
   require 0 <= booth < layout.size, access.stairs.all(it => 0 <= it < layout.size)
   claim result.booth == booth and result.trips == trips and ways.is_best(result, layout, access)
-  claim 0 <= result.start.edge <= layout.size
-  claim result.crossed.size == layout[result.left()..result.right()].count(it => it != :closed)
-  claim every lane in result.crossed {
-    result.left() <= lane < result.right() and layout[lane] != :closed
-  }
-
-  claim every i in 1..result.crossed.size { result.crossed[i - 1] < result.crossed[i] }
 
   var best = building_start(layout, access)
   for i, edge in access.stairs {
@@ -110,12 +81,7 @@ fn effort(layout: [Marker], start: Start, booth: Int) -> (Int, Int) {
 
 fn live_lanes(layout: [Marker], start: Start, booth: Int) -> List<Int> {
   require 0 <= start.edge <= layout.size, 0 <= booth < layout.size
-  spec left = min(start.edge, booth)
-  spec right = max(start.edge, booth)
   claim result == ways.open_between(layout, start.edge, booth)
-  claim result.size == layout[left..right].count(it => it != :closed)
-  claim every lane in result { left <= lane < right and layout[lane] != :closed }
-  claim every i in 1..result.size { result[i - 1] < result[i] }
 
   var lanes = List<Int>()
   for lane in min(start.edge, booth)..max(start.edge, booth) {
@@ -131,10 +97,6 @@ pub fn riskiest(walks: [Walk]) -> Walk? {
   claim match result {
     some(worst) => walks.has(worst) and walks.all(it => it.crossings() <= worst.crossings())
     none => walks.all(it => it.crossings() <= 0)
-  }
-
-  claim if result is some(worst) {
-    walks.all(it => it.trips * it.crossed.size <= worst.trips * worst.crossed.size)
   }
 
   claim if result is some(worst) { worst.trips > 0 and not worst.crossed.is_empty() }
