@@ -53,7 +53,7 @@ view Page() {
 }
 
 view Plans() {
-  live are_same = state.plans.pinned == state.plans.trial
+  live are_same = state.committed.pinned == state.committed.trial
 
   <Panel id="pinned" title="Pinned plan" figures={state.pinned}>
     view buttons() {
@@ -63,7 +63,7 @@ view Plans() {
     }
     view markers() { <FixedMarkers shown={state.pinned.plan}/> }
   </Panel>
-  <Panel id="trial" title="Trial plan" figures={state.trial}>
+  <Panel id="trial" title="Trial plan" figures={state.shown_trial}>
     view buttons() { <PinButton disabled={@are_same}/> }
     view markers() { <arranging.MovableMarkers/> }
   </Panel>

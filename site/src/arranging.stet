@@ -1,7 +1,7 @@
 // The controls that put markers, stairs and holds on the trial plan's lanes.
 import widgets/menus
 import ./geometry { Road }
-import ./hand { Held }
+import ./hand { Carried }
 import ./markers { MarkerRow, Token }
 import ./plan { Marker }
 import ./state
@@ -13,8 +13,8 @@ pub view Tray() {
         id="tray-{marker.name}"
         class="plain movable"
         aria-label="{marker.label} marker"
-        aria-pressed={hand.held == Held { marker }}
-        on.pointerdown={hand.press(Held { marker }, event)}
+        aria-pressed={hand.carried == Carried { marker }}
+        on.pointerdown={hand.press(Carried { marker }, event)}
         on.click={hand.toggle(marker)}
       >
         <span class="slot"><Token marker={marker}/></span>
@@ -25,10 +25,10 @@ pub view Tray() {
 }
 
 pub view MovableMarkers() {
-  live layout = state.trial.plan.layout
-  live road = Road(state.trial.plan)
+  live layout = state.shown_trial.plan.layout
+  live road = Road(state.shown_trial.plan)
 
-  if hand.aimed_lane is some(lane) and not state.trial.plan.holds.has(lane) {
+  if hand.aimed_lane is some(lane) and not state.shown_trial.plan.holds.has(lane) {
     <svg class="aim" viewBox="0 0 {geometry.width} {geometry.height}" aria-hidden="true">
       <path d={@road.outline(lane)}/>
     </svg>
@@ -37,8 +37,8 @@ pub view MovableMarkers() {
     for lane, marker in @layout key lane {
       <div class="lane">
         <LaneMenu lane={lane} marker={marker}/>
-        if hand.held is some(held) and not hand.drag.is_lifted {
-          <Target lane={lane} marker={held.marker}/>
+        if hand.carried is some(carried) and not hand.drag.is_lifted {
+          <Target lane={lane} marker={carried.marker}/>
         }
       </div>
     }
@@ -46,15 +46,15 @@ pub view MovableMarkers() {
 }
 
 view LaneMenu(lane: Int, marker: Marker) {
-  live has_stairs = state.trial.plan.access.stairs.has(lane)
-  live is_held = state.trial.plan.holds.has(lane)
+  live has_stairs = state.shown_trial.plan.access.stairs.has(lane)
+  live is_held = state.shown_trial.plan.holds.has(lane)
 
   <menus.Menu
     id="lane-{lane + 1}"
     class="plain movable"
     aria-label="Lane {lane + 1}: {marker.label}{if @is_held { ", held" } else { "" }}"
-    tabindex={if hand.held is none { 0 } else { -1 }}
-    on.pointerdown={hand.press(Held { marker, from_lane: lane }, event)}
+    tabindex={if hand.carried is none { 0 } else { -1 }}
+    on.pointerdown={hand.press(Carried { marker, from_lane: lane }, event)}
   >
     view label() { <Token marker={marker} is_held={@is_held}/> }
     for choice in Marker.all {
@@ -79,7 +79,7 @@ view LaneMenu(lane: Int, marker: Marker) {
 view Target(lane: Int, marker: Marker) {
   <button
     class="plain target"
-    class.refusing={state.trial.plan.holds.has(lane)}
+    class.refusing={state.shown_trial.plan.holds.has(lane)}
     aria-label="Put {marker.label} on lane {lane + 1}"
     autofocus={lane == 0}
     on.click={
@@ -90,13 +90,13 @@ view Target(lane: Int, marker: Marker) {
 }
 
 pub view DraggedMarker() {
-  if hand.held is some(held) and hand.drag.is_lifted {
+  if hand.carried is some(carried) and hand.drag.is_lifted {
     <div
       class="slot dragged"
       style.left="{hand.drag.pointer.x}px"
       style.top="{hand.drag.pointer.y}px"
     >
-      <Token marker={held.marker}/>
+      <Token marker={carried.marker}/>
     </div>
   }
 }

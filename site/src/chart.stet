@@ -7,7 +7,7 @@ import ./state
 import ./wording { duration }
 
 pub view Chart(candidates: [Candidate]) {
-  live trial = state.trial.score()
+  live trial = state.shown_trial.score()
   live pinned = state.baseline.score()
 
   // A plan that strands drivers could look like a bargain without being one.

@@ -48,7 +48,7 @@ view BuildingSide() {
         <button
           class="small"
           aria-label="Building on the {side.name}"
-          aria-pressed={state.trial.plan.access.building == side}
+          aria-pressed={state.shown_trial.plan.access.building == side}
           on.click={state.apply(:building(side))}
         >
           {side.label}
@@ -60,7 +60,7 @@ view BuildingSide() {
 
 // A slider to explore with, and a field for an exact number.
 view Dial(setting: Setting) {
-  live number = setting.value_in(state.trial.plan)
+  live number = setting.value_in(state.shown_trial.plan)
   var is_key_repeating = false
 
   <div class="dial">

@@ -130,7 +130,7 @@ test "too few collectors leave the trial short, and change nothing else" {
   expect text_of(tab, "#trial .crew") == "Needs 6 collectors, with 0 on duty. 6 short."
 }
 
-fn hold_key(tab: BrowserTab, key: Str, repeats: Int) {
+fn repeat_key(tab: BrowserTab, key: Str, repeats: Int) {
   tab.key_down(key)
   for _ in 0..repeats { tab.key_repeat(key) }
   tab.key_up(key)
@@ -142,7 +142,7 @@ test "an arrow key that's held for a thousand vehicles is one step" {
   tab.click("Pin this plan")
   tab.click("Reset to sample")
   tab.focus("Vehicles slider")
-  hold_key(tab, "right", 999)
+  repeat_key(tab, "right", 999)
   expect tab.value("Vehicles") == "4000"
 
   tab.click("Undo")
@@ -158,7 +158,7 @@ test "one Ctrl+Z brings back all the shares that a repeating key moved" {
   set_time_limit(120s)
   tab = open_tab("/")
   tab.focus("Cash % slider")
-  hold_key(tab, "right", 80)
+  repeat_key(tab, "right", 80)
   expect shares(tab) == ["100", "0", "0"]
   tab.press("ctrl+z")
   expect shares(tab) == ["23", "26", "51"] and tab.is_disabled("Undo")

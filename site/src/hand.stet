@@ -1,4 +1,4 @@
-// The marker that the supervisor is holding. She can drag it to a lane, or click it and then a
+// The marker that the supervisor is carrying. She can drag it to a lane, or click it and then a
 // lane.
 import browser
 import page
@@ -9,52 +9,56 @@ import ./state
 import ./typing
 
 // `from_lane` is none for a marker from the tray.
-pub data Held { marker: Marker, from_lane: Int? = none }
+pub data Carried { marker: Marker, from_lane: Int? = none }
 
-pub var held: Held? = none
+pub var carried: Carried? = none
 pub var aimed_lane: Int? = none
 
-pub live drag =
-  dragging.drag<Held>(on.lift: lift(value), on.follow: aim(), on.drop: drop(), on.cancel: let_go())
+pub live drag = dragging.drag<Carried>(
+  on.lift: lift(value),
+  on.follow: aim(),
+  on.drop: drop(),
+  on.cancel: let_go(),
+)
 
-fn Held.put_on(self, lane: Int) -> Edit {
+fn Carried.put_on(self, lane: Int) -> Edit {
   if @from_lane is some(from) { :swap(from, lane) } else { :place(@marker, lane) }
 }
 
-pub fn press(marker: Held, pointer: PointerEvent) {
+pub fn press(marker: Carried, pointer: PointerEvent) {
   typing.finish_before(pointer)
   @drag.begin(marker, pointer.handle, on_handle: true)
 }
 
 // Picks a marker up from the tray, or puts it back if it's the one in hand.
 pub fn toggle(marker: Marker) {
-  @held = if @held?.marker == marker { none } else { Held { marker } }
+  @carried = if @carried?.marker == marker { none } else { Carried { marker } }
 }
 
 pub fn put_on(lane: Int) {
-  if @held is some(held) { state.apply(held.put_on(lane)) }
+  if @carried is some(carried) { state.apply(carried.put_on(lane)) }
   let_go()
 }
 
 pub fn let_go() {
-  @held = none
+  @carried = none
   @aimed_lane = none
   state.preview(none)
 }
 
-fn lift(marker: Held) {
+fn lift(marker: Carried) {
   // Otherwise a drag that ended where it began would also be a click there.
   @drag.capture_in(document.body)
-  if marker.from_lane is some(lane) and state.plans.trial.holds.has(lane) {
+  if marker.from_lane is some(lane) and state.committed.trial.holds.has(lane) {
     return state.explain_hold(lane)
   }
 
-  @held = marker
+  @carried = marker
   aim()
 }
 
 fn aim() {
-  marker = @held else return
+  marker = @carried else return
   @aimed_lane = lane_under_pointer()
   state.preview(@aimed_lane.map(lane => marker.put_on(lane)))
 }
@@ -82,5 +86,5 @@ fn lane_under_pointer() -> Int? {
     y: (@drag.pointer.y - box.y) * scale,
   }
 
-  Road(state.plans.trial).lane_at(point)
+  Road(state.committed.trial).lane_at(point)
 }

@@ -4,8 +4,8 @@ import ./state
 
 pub view Lead() {
   <div class="lead">
-    <h1 aria-live="polite">{headline.on_equal_terms(state.baseline, state.trial)}</h1>
-    if state.pinned.plan.has_conditions_of(state.trial.plan) {
+    <h1 aria-live="polite">{headline.on_equal_terms(state.baseline, state.shown_trial)}</h1>
+    if state.pinned.plan.has_conditions_of(state.shown_trial.plan) {
       <p>
         "Every staffed booth is somewhere a person has to walk to. Drag markers onto the trial "
         "plan, and see who pays for the change."

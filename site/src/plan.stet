@@ -112,11 +112,11 @@ pub fn Plan.with_conditions_of(self, other: Plan) -> Plan {
   matched
 }
 
-// Whether a layout keeps the plaza's held markers, and needs no more than its crew.
-pub spec fn fits(layout: [Marker], plaza: Plan) -> Bool {
-  layout.size == plaza.layout.size
-    and layout.count(it => it is :cash | :card) <= plaza.collectors
-    and every lane in plaza.holds { layout[lane] == plaza.layout[lane] }
+// Whether a layout keeps the plan's held markers, and needs no more than its crew.
+pub spec fn fits(layout: [Marker], plan: Plan) -> Bool {
+  layout.size == plan.layout.size
+    and layout.count(it => it is :cash | :card) <= plan.collectors
+    and every lane in plan.holds { layout[lane] == plan.layout[lane] }
 }
 
 // The plan with every lane closed but those that are held.

@@ -8,29 +8,29 @@ import ./walks
 pub data Safest { layout: Layout, crossings: Int }
 
 // `payments` are those that someone brings. It's none if no layout that fits takes them all.
-pub fn find(plaza: Plan, payments: [Payment]) -> Safest? {
+pub fn find(plan: Plan, payments: [Payment]) -> Safest? {
   claim if result is some(found) {
-    will_do(found.layout, plaza, payments)
-      and found.crossings == distances.total_crossings(found.layout, plaza.shift, plaza.access)
+    will_do(found.layout, plan, payments)
+      and found.crossings == distances.total_crossings(found.layout, plan.shift, plan.access)
   }
 
-  claim every layout: Layout { is_as_safe(result, layout, plaza, payments) }
+  claim every layout: Layout { is_as_safe(result, layout, plan, payments) }
 
-  choices = all_openings(plaza.layout.size)
+  choices = all_openings(plan.layout.size)
   var best: Safest? = none
   for i, openings in choices {
-    invariant every tried in choices[..i] { is_as_safe(best, tried.layout(plaza), plaza, payments) }
+    invariant every tried in choices[..i] { is_as_safe(best, tried.layout(plan), plan, payments) }
 
-    layout = openings.layout(plaza)
-    if collectors_needed(layout) > plaza.collectors or not takes_all(layout, payments) { continue }
-    crossings = walks.to_booths(layout, plaza.shift, plaza.access).sum(it => it.crossings())
+    layout = openings.layout(plan)
+    if collectors_needed(layout) > plan.collectors or not takes_all(layout, payments) { continue }
+    crossings = walks.to_booths(layout, plan.shift, plan.access).sum(it => it.crossings())
     if best is some(found) and found.crossings <= crossings { continue }
     best = Safest { layout, crossings }
   }
 
-  prove every layout: Layout { is_as_safe(best, layout, plaza, payments) } by {
+  prove every layout: Layout { is_as_safe(best, layout, plan, payments) } by {
     prove choices.has(needed_of(layout))
-    the_rest_can_close(layout, plaza, payments)
+    the_rest_can_close(layout, plan, payments)
   }
 
   best
@@ -40,15 +40,15 @@ fn takes_all(layout: [Marker], payments: [Payment]) -> Bool {
   payments.all(payment => layout.any(it => takes(it, payment)))
 }
 
-spec fn will_do(layout: [Marker], plaza: Plan, payments: [Payment]) -> Bool {
-  fits(layout, plaza) and takes_all(layout, payments)
+spec fn will_do(layout: [Marker], plan: Plan, payments: [Payment]) -> Bool {
+  fits(layout, plan) and takes_all(layout, payments)
 }
 
 // Whether `best` has no more crossings than this layout, if that will do.
-spec fn is_as_safe(best: Safest?, layout: [Marker], plaza: Plan, payments: [Payment]) -> Bool {
-  if will_do(layout, plaza, payments) {
+spec fn is_as_safe(best: Safest?, layout: [Marker], plan: Plan, payments: [Payment]) -> Bool {
+  if will_do(layout, plan, payments) {
     best is some(found)
-      and found.crossings <= distances.total_crossings(layout, plaza.shift, plaza.access)
+      and found.crossings <= distances.total_crossings(layout, plan.shift, plan.access)
   }
 }
 
@@ -75,14 +75,14 @@ fn all_openings(lane_count: LaneCount) -> List<Openings> {
   all
 }
 
-fn Openings.layout(self, plaza: Plan) -> Layout {
+fn Openings.layout(self, plan: Plan) -> Layout {
   claim never panics
 
-  List.filled_by(plaza.layout.size, lane => @marker_on(lane, plaza))
+  List.filled_by(plan.layout.size, lane => @marker_on(lane, plan))
 }
 
-fn Openings.marker_on(self, lane: Int, plaza: Plan) -> Marker {
-  if plaza.holds.has(lane) { return plaza.layout[lane] }
+fn Openings.marker_on(self, lane: Int, plan: Plan) -> Marker {
+  if plan.holds.has(lane) { return plan.layout[lane] }
   if lane == @booth {
     return if @takes_cash { :cash } else { :card }
   }
@@ -100,15 +100,15 @@ spec fn needed_of(layout: Layout) -> Openings {
 }
 
 // Any layout that will do still does, and is no riskier, with every other unheld lane closed.
-proof fn the_rest_can_close(layout: Layout, plaza: Plan, payments: [Payment]) {
-  spec sparse = needed_of(layout).layout(plaza)
-  claim if will_do(layout, plaza, payments) {
-    will_do(sparse, plaza, payments)
-      and distances.total_crossings(sparse, plaza.shift, plaza.access)
-        <= distances.total_crossings(layout, plaza.shift, plaza.access)
+proof fn the_rest_can_close(layout: Layout, plan: Plan, payments: [Payment]) {
+  spec sparse = needed_of(layout).layout(plan)
+  claim if will_do(layout, plan, payments) {
+    will_do(sparse, plan, payments)
+      and distances.total_crossings(sparse, plan.shift, plan.access)
+        <= distances.total_crossings(layout, plan.shift, plan.access)
   }
 
-  if will_do(layout, plaza, payments) {
-    distances.closing_adds_no_crossings(layout, sparse, plaza.shift, plaza.access)
+  if will_do(layout, plan, payments) {
+    distances.closing_adds_no_crossings(layout, sparse, plan.shift, plan.access)
   }
 }

@@ -20,7 +20,7 @@ type Choice = List<Marker>
 
 pub type Search {
   pub readonly best: Frontier,
-  plaza: Plan,
+  plan: Plan,
   vehicles: List<Vehicle>,
   // The lanes that aren't held, from the nearest to the building or stairs to the farthest.
   free_lanes: List<Int>,
@@ -28,26 +28,24 @@ pub type Search {
   tried: Set<Layout> = Set(),
   varied: Set<Layout> = Set(),
 }
-  claim @vehicles == @plaza.traffic.arrivals()
-  claim every lane in @free_lanes { not @plaza.holds.has(lane) }
-  claim every method { @plaza == old @plaza }
+  claim @vehicles == @plan.traffic.arrivals()
+  claim every lane in @free_lanes { not @plan.holds.has(lane) }
+  claim every method { @plan == old @plan }
   // A suggestion keeps the holds, and fits the crew.
-  claim every one in @best.kept { fits(one.layout, @plaza) }
+  claim every one in @best.kept { fits(one.layout, @plan) }
   // It has the figures that trying it will give, and a lane for every driver.
-  claim every one in @best.kept {
-    one.score.is_right_for(Plan { ..@plaza, layout: one.layout })
-  }
+  claim every one in @best.kept { one.score.is_right_for(Plan { ..@plan, layout: one.layout }) }
   claim every one in @best.kept { @vehicles.all(it => visits.has_a_lane(one.layout, it)) }
 
-// Of the plaza's markers, only those that are held matter.
-pub fn Search.new(plaza: Plan) -> Search {
-  claim result.plaza == plaza
+// Of the plan's markers, only those that are held matter.
+pub fn Search.new(plan: Plan) -> Search {
+  claim result.plan == plan
 
-  free_lanes = nearest_first(plaza.layout, plaza.access).filter(it => not plaza.holds.has(it))
+  free_lanes = nearest_first(plan.layout, plan.access).filter(it => not plan.holds.has(it))
   Search {
     best: Frontier(),
-    plaza,
-    vehicles: plaza.traffic.arrivals(),
+    plan,
+    vehicles: plan.traffic.arrivals(),
     free_lanes,
     untried: if free_lanes.size <= few_lanes {
       all_choices(free_lanes.size)
@@ -73,9 +71,9 @@ pub fn Search.advance(edit self, steps: Int) -> Bool {
   // By then, no layout that fits and strands nobody has fewer crossings than the safest that's
   // kept.
   claim result or every layout: Layout {
-    if fits(layout, @plaza) and @vehicles.all(it => visits.has_a_lane(layout, it)) {
+    if fits(layout, @plan) and @vehicles.all(it => visits.has_a_lane(layout, it)) {
       @best.kept.any(
-        it => it.score.crossings <= distances.total_crossings(layout, @plaza.shift, @plaza.access)
+        it => it.score.crossings <= distances.total_crossings(layout, @plan.shift, @plan.access)
       )
     }
   }
@@ -88,7 +86,7 @@ pub fn Search.advance(edit self, steps: Int) -> Bool {
       @varied.add(next.layout)
     } else {
       brought = Payment.all.filter(payment => @vehicles.any(it => it.payment == payment))
-      fewest = safest.find(@plaza, brought) else return false
+      fewest = safest.find(@plan, brought) else return false
       if @best.kept.any(it => it.score.crossings <= fewest.crossings) { return false }
       @consider(@choice_in(fewest.layout))
     }
@@ -99,21 +97,21 @@ pub fn Search.advance(edit self, steps: Int) -> Bool {
 
 fn Search.consider(edit self, choice: Choice) {
   layout = @layout_with(choice)
-  if collectors_needed(layout) > @plaza.collectors or @tried.has(layout) { return }
+  if collectors_needed(layout) > @plan.collectors or @tried.has(layout) { return }
   @tried.add(layout)
   flow = queues.run(layout, @vehicles, ms_per_hour)
-  score = Score(flow, walks.to_booths(layout, @plaza.shift, @plaza.access))
-  prove score.is_right_for(Plan { ..@plaza, layout })
+  score = Score(flow, walks.to_booths(layout, @plan.shift, @plan.access))
+  prove score.is_right_for(Plan { ..@plan, layout })
   @best.offer(Candidate { layout, score })
 }
 
 fn Search.choice_in(self, layout: Layout) -> Choice { @free_lanes.map(it => layout[it]) }
 
 fn Search.layout_with(self, choice: Choice) -> Layout {
-  claim result.size == @plaza.layout.size
-  claim every lane in @plaza.holds { result[lane] == @plaza.layout[lane] }
+  claim result.size == @plan.layout.size
+  claim every lane in @plan.holds { result[lane] == @plan.layout[lane] }
 
-  var layout = @plaza.layout
+  var layout = @plan.layout
   for i, lane in @free_lanes { layout[lane] = choice[i] }
 
   layout

@@ -4,8 +4,8 @@ import ./helpers { cash_drivers }
 import ./plan { CollectorCount, LaneCount, Shift, Side, sample, takes }
 import ./traffic { Traffic }
 
-fn finished(plaza: Plan) -> Search {
-  var search = Search(plaza.cleared())
+fn finished(plan: Plan) -> Search {
+  var search = Search(plan.cleared())
   while search.advance(100) {}
   search
 }
@@ -44,23 +44,23 @@ test "on a wider plaza, each suggestion has that many lanes, and the figures tha
 data Lane { marker: Marker, is_held: Bool, has_stairs: Bool }
 type Lanes = List<Lane> where 4 <= it.size <= 10
 
-fn plaza_of(lanes: Lanes, building: Side, collectors: CollectorCount, traffic: Traffic) -> Plan {
-  var plaza = Plan { ..sample, layout: lanes.map(it => it.marker), traffic, collectors }
+fn plan_of(lanes: Lanes, building: Side, collectors: CollectorCount, traffic: Traffic) -> Plan {
+  var plan = Plan { ..sample, layout: lanes.map(it => it.marker), traffic, collectors }
   for i, lane in lanes {
-    plaza = plaza.edited(:hold(i, lane.is_held)).edited(:stairs(i, lane.has_stairs))
+    plan = plan.edited(:hold(i, lane.is_held)).edited(:stairs(i, lane.has_stairs))
   }
 
-  plaza.edited(:building(building))
+  plan.edited(:building(building))
 }
 
-fn layouts_that_fit(plaza: Plan) -> List<List<Marker>> {
+fn layouts_that_fit(plan: Plan) -> List<List<Marker>> {
   var layouts: List<List<Marker>> = [[]]
-  for lane, kept in plaza.layout {
-    markers = Marker.all.filter(it => it == kept or not plaza.holds.has(lane))
+  for lane, kept in plan.layout {
+    markers = Marker.all.filter(it => it == kept or not plan.holds.has(lane))
     layouts = layouts.flat_map(layout => markers.map(it => layout + [it]))
   }
 
-  layouts.filter(layout => layout.count(it => it is :cash | :card) <= plaza.collectors)
+  layouts.filter(layout => layout.count(it => it is :cash | :card) <= plan.collectors)
 }
 
 test "with five or fewer lanes unheld, every layout that fits is tried" (
@@ -68,13 +68,13 @@ test "with five or fewer lanes unheld, every layout that fits is tried" (
   building: Side,
   collectors: CollectorCount,
 ) {
-  var plaza = plaza_of(lanes, building, collectors, Traffic { ..sample.traffic, vehicles: 10 })
+  var plan = plan_of(lanes, building, collectors, Traffic { ..sample.traffic, vehicles: 10 })
   for lane in 0..lanes.size {
-    if lanes.size - plaza.holds.size > 5 { plaza = plaza.edited(:hold(lane, true)) }
+    if lanes.size - plan.holds.size > 5 { plan = plan.edited(:hold(lane, true)) }
   }
 
-  search = finished(plaza)
-  layouts = layouts_that_fit(plaza)
+  search = finished(plan)
+  layouts = layouts_that_fit(plan)
   expect search.tried_count() == layouts.size and layouts.all(it => search.tried.has(it))
 }
 
@@ -100,7 +100,7 @@ test "at any size, something is suggested just when some layout fits and strands
   is_possible = [lacks_booth, lacks_tag].count(it => it) <= lanes.size - held.size
     and held_booths + (if lacks_booth { 1 } else { 0 }) <= collectors
 
-  search = finished(plaza_of(lanes, building, collectors, Traffic { vehicles: 10, mix }))
+  search = finished(plan_of(lanes, building, collectors, Traffic { vehicles: 10, mix }))
   expect search.best.shortlist().is_empty() == not is_possible
 }
 
@@ -110,7 +110,7 @@ test "with every lane held, the only layout to suggest is the one that's there" 
 }
 
 // Six or seven of its lanes are unheld, which is too many for the search to try every layout.
-fn drawn_plaza(seed: Size) -> Plan {
+fn drawn_plan(seed: Size) -> Plan {
   var generator = random.new(seed)
   unheld = 6 + generator.below(2)
   var lanes = List<Lane>()
@@ -124,17 +124,17 @@ fn drawn_plaza(seed: Size) -> Plan {
     .with_share(:cash, [0, 23, 23, 100][generator.below(4)])
     .with_share(:card, [0, 26, 26, 100][generator.below(4)])
   traffic = Traffic { vehicles: [0, 1, 800, 3000][generator.below(4)], mix }
-  plaza = plaza_of(lanes, Side.all[generator.below(2)], generator.below(11), traffic)
-  Plan { ..plaza, shift: Shift { breaks: generator.below(4), cash_drops: generator.below(4) } }
+  plan = plan_of(lanes, Side.all[generator.below(2)], generator.below(11), traffic)
+  Plan { ..plan, shift: Shift { breaks: generator.below(4), cash_drops: generator.below(4) } }
 }
 
 test "with more lanes unheld, the first suggestion still has the fewest crossings of any layout" {
   set_time_limit(120s)
-  plaza = drawn_plaza(each(0..1000))
-  brought = Set.of(plaza.traffic.arrivals().map(it => it.payment))
-  fewest = layouts_that_fit(plaza)
+  plan = drawn_plan(each(0..1000))
+  brought = Set.of(plan.traffic.arrivals().map(it => it.payment))
+  fewest = layouts_that_fit(plan)
     .filter(layout => brought.all(payment => layout.any(it => takes(it, payment))))
-    .map(layout => walks.to_booths(layout, plaza.shift, plaza.access).sum(it => it.crossings()))
+    .map(layout => walks.to_booths(layout, plan.shift, plan.access).sum(it => it.crossings()))
     .min()
-  expect finished(plaza).best.shortlist().first()?.score.crossings == fewest
+  expect finished(plan).best.shortlist().first()?.score.crossings == fewest
 }

@@ -13,7 +13,8 @@ live saved =
 // Earlier versions of the page saved here. These plans stand in until the first step is taken.
 live inherited = storage.slot("toll-plaza-desk", Desk(), area: :local)
 
-pub live plans = @saved.found else @inherited.value
+// The plans as the last step left them, without any edit that's only being previewed.
+pub live committed = @saved.found else @inherited.value
 
 pub live is_save_unreadable =
   @saved.found is none and (@saved.is_unreadable or @inherited.is_unreadable)
@@ -27,39 +28,41 @@ var is_step_open = false
 var previewed: Edit? = none
 
 // These are values of their own so that an hour is only run again when its own plan changes.
-live pinned_plan = @plans.pinned
+live pinned_plan = @committed.pinned
 
-live trial_plan = if @previewed is some(change) {
-  @plans.trial.edited(change)
+live shown_trial_plan = if @previewed is some(change) {
+  @committed.trial.edited(change)
 } else {
-  @plans.trial
+  @committed.trial
 }
 
-live baseline_plan = @pinned_plan.with_conditions_of(@trial_plan)
+live baseline_plan = @pinned_plan.with_conditions_of(@shown_trial_plan)
 
 pub live pinned = Figures(@pinned_plan)
-pub live trial = Figures(@trial_plan)
+
+// The trial's figures, with any edit that's being previewed.
+pub live shown_trial = Figures(@shown_trial_plan)
 
 // What the headline compares the trial with: the pinned lanes, under the trial's traffic, trips,
 // building and stairs.
 pub live baseline = Figures(@baseline_plan)
 
 // A preview never reaches the pinned figures, and the headline's are always for the whole hour.
-tested claim @pinned.plan == @plans.pinned
-tested claim @pinned.minute == whole_hour and @trial.minute == whole_hour
-tested claim @baseline.plan.layout == @plans.pinned.layout and @baseline.minute == whole_hour
-tested claim @baseline.plan.has_conditions_of(@trial.plan)
+tested claim @pinned.plan == @committed.pinned
+tested claim @pinned.minute == whole_hour and @shown_trial.minute == whole_hour
+tested claim @baseline.plan.layout == @committed.pinned.layout and @baseline.minute == whole_hour
+tested claim @baseline.plan.has_conditions_of(@shown_trial.plan)
 
 // The headline never judges the pinned plan without stairs that the trial has no lane for.
-tested claim every lane in @plans.pinned.access.stairs {
-  lane < @trial.plan.layout.size or @baseline.plan.access.stairs.has(lane)
+tested claim every lane in @committed.pinned.access.stairs {
+  lane < @shown_trial.plan.layout.size or @baseline.plan.access.stairs.has(lane)
 }
 
 pub fn preview(change: Edit?) { @previewed = change }
 
 pub fn apply(change: Edit) {
   take_step(it => it.apply(change))
-  if @plans.trial.hold_against(change) is some(lane) { explain_hold(lane) }
+  if @committed.trial.hold_against(change) is some(lane) { explain_hold(lane) }
 }
 
 // One press of a key on a slider is one step, however often it repeats.
@@ -105,7 +108,7 @@ fn take_step(step: fn(edit Desk), is_repeat: Bool = false) {
 // edit could put back a plan that has since been unpinned.
 fn latest() -> Desk {
   @saved.read_again()
-  @plans
+  @committed
 }
 
 fn save(next: Desk) {

@@ -16,16 +16,16 @@ data Findings { shortlist: List<Candidate>, tried: Int }
 var findings: Findings? = none
 
 // Moving a marker doesn't change this, so it doesn't start the search again.
-live plaza = state.trial.plan.cleared()
+live cleared_trial = state.shown_trial.plan.cleared()
 
 task find_layouts {
-  restart on @plaza
+  restart on @cleared_trial
 
   @findings = none
 
   // A slider that's still moving would only start the search again.
   await sleep(300ms)
-  var search = Search(@plaza)
+  var search = Search(@cleared_trial)
   while search.advance(10) { await sleep(1ms) }
   @findings = Findings { shortlist: search.best.shortlist(), tried: search.tried_count() }
 }
@@ -82,7 +82,7 @@ view Shortlist(candidates: List<Candidate>) {
         "wait" => "{duration(row.wait)}"
         "collectors" => "{counted(row.collectors, "collector")}"
         else => {
-          is_on_trial = layout == state.trial.plan.layout
+          is_on_trial = layout == state.shown_trial.plan.layout
           <button
             class="small"
             class.on-trial={is_on_trial}

@@ -12,7 +12,7 @@ pub view Toolbar() {
     <Tool label="Redo" disabled={not state.history.can_redo()} on.click={state.step_forward()}>
       <Icon name={icons.redo_2}/>
     </Tool>
-    <Tool label="Reset to sample" disabled={state.plans == Desk()} on.click={state.reset()}>
+    <Tool label="Reset to sample" disabled={state.committed == Desk()} on.click={state.reset()}>
       <Icon name={icons.rotate_ccw}/>
     </Tool>
     <Tool label="Print" on.click={Window.print()}><Icon name={icons.printer}/></Tool>
