@@ -6,6 +6,7 @@ import ./plan { Side }
 import ./replay { Replay }
 import ./settings { Setting }
 import ./state
+import ./steps
 import ./typing
 
 pub view Controls() {
@@ -61,7 +62,6 @@ view BuildingSide() {
 // A slider to explore with, and a field for an exact number.
 view Dial(setting: Setting) {
   live number = setting.value_in(state.shown_trial.plan)
-  var is_key_repeating = false
 
   <div class="dial">
     <label for="field-{setting.name}">{setting.label}</label>
@@ -74,12 +74,12 @@ view Dial(setting: Setting) {
       on.pointerdown={typing.finish_before(event)}
       on.input={state.preview(setting.change_to(value))}
       on.pointercancel={state.preview(none)}
-      on.keydown={@is_key_repeating = event.repeat}
-      on.keyup={@is_key_repeating = false}
-      on.pointerup={@is_key_repeating = false}
+      on.keydown={steps.set_key_repeating(event.repeat)}
+      on.keyup={steps.set_key_repeating(false)}
+      on.pointerup={steps.set_key_repeating(false)}
       on.change={
         change = setting.change_to(value) else panic("a slider stays within its range")
-        state.slide(change, @is_key_repeating)
+        state.slide(change)
       }
     />
     <input

@@ -25,6 +25,10 @@ pub fn trial_lanes(tab: BrowserTab) -> Text { text_of(tab, "#trial .token") }
 pub fn pinned_waits(tab: BrowserTab) -> Text { text_of(tab, "#pinned .payment-waits") }
 pub fn trial_waits(tab: BrowserTab) -> Text { text_of(tab, "#trial .payment-waits") }
 
+pub fn shares(tab: BrowserTab) -> List<Text> {
+  ["Cash %", "Card %", "Tag %"].map(it => tab.value(it))
+}
+
 // A panel's average wait, and then its crossings. `panel` is "pinned" or "trial".
 pub fn totals_in(tab: BrowserTab, panel: Str) -> List<Text> {
   tab.texts(css("#{panel} .totals dd"))

@@ -1,10 +1,10 @@
 // The plans on the page, and the ways to change them.
 import storage
-import extra/undo
 import widgets/toasts
 import ./desk { Desk }
 import ./figures { Figures, whole_hour }
 import ./plan { Edit }
+import ./steps
 
 // `:unsent` is the only area that outlasts a crash of the browser.
 live saved =
@@ -18,11 +18,6 @@ pub live committed = @saved.found else @inherited.value
 
 pub live is_save_unreadable =
   @saved.found is none and (@saved.is_unreadable or @inherited.is_unreadable)
-
-pub var history = undo.History<Desk>.new()
-
-// Whether the last step was a slider's, which the repeats of a key that's held there can join.
-var is_step_open = false
 
 // An edit that's shown but not yet made, while a marker or a slider is being dragged.
 var previewed: Edit? = none
@@ -65,11 +60,7 @@ pub fn apply(change: Edit) {
   if @committed.trial.hold_against(change) is some(lane) { explain_hold(lane) }
 }
 
-// One press of a key on a slider is one step, however often it repeats.
-pub fn slide(change: Edit, is_repeat: Bool) {
-  take_step(it => it.apply(change), is_repeat: is_repeat)
-  @is_step_open = true
-}
+pub fn slide(change: Edit) { take_step(it => it.apply(change), by_slider: true) }
 
 pub fn explain_hold(lane: Int) {
   toasts.show("Lane {lane + 1} is held. Release it in its menu to change its marker.")
@@ -87,20 +78,19 @@ pub fn reset() { take_step(it => it.reset()) }
 
 pub fn step_back() {
   var next = latest()
-  if @history.undo(edit next) { save(next) }
+  if steps.back(edit next) { save(next) }
 }
 
 pub fn step_forward() {
   var next = latest()
-  if @history.redo(edit next) { save(next) }
+  if steps.forward(edit next) { save(next) }
 }
 
-// A step that changes nothing leaves nothing to undo.
-fn take_step(step: fn(edit Desk), is_repeat: Bool = false) {
+fn take_step(step: fn(edit Desk), by_slider: Bool = false) {
   before = latest()
   var next = copy before
   step(edit next)
-  if next != before and not (is_repeat and @is_step_open) { @history.record(before) }
+  steps.record(before, next, by_slider)
   save(next)
 }
 
@@ -113,13 +103,11 @@ fn latest() -> Desk {
 
 fn save(next: Desk) {
   @previewed = none
-  @is_step_open = false
   @saved.set(next)
 }
 
 // Once another tab has saved, an Undo here would wipe out its work.
 fn follow_other_tab() {
-  @history.clear()
-  @is_step_open = false
+  steps.forget_all()
   @previewed = none
 }

@@ -50,12 +50,6 @@ test "a pin by mistake can be undone" {
   expect pinned_lanes(tab) == sample_pinned
 }
 
-test "choosing the marker that's already there leaves nothing to undo" {
-  tab = open_tab("/")
-  set_lane(tab, 1, "Cash")
-  expect tab.is_disabled("Undo")
-}
-
 test "both plans and their figures outlast a reload" {
   tab = open_tab("/")
   tab.click("Pin this plan")

@@ -2,14 +2,15 @@
 import icons { Icon }
 import ./desk { Desk }
 import ./state
+import ./steps
 
 pub view Toolbar() {
   <header>
     <p>"Toll Plaza Lane Plan"</p>
-    <Tool label="Undo" disabled={not state.history.can_undo()} on.click={state.step_back()}>
+    <Tool label="Undo" disabled={not steps.history.can_undo()} on.click={state.step_back()}>
       <Icon name={icons.undo_2}/>
     </Tool>
-    <Tool label="Redo" disabled={not state.history.can_redo()} on.click={state.step_forward()}>
+    <Tool label="Redo" disabled={not steps.history.can_redo()} on.click={state.step_forward()}>
       <Icon name={icons.redo_2}/>
     </Tool>
     <Tool label="Reset to sample" disabled={state.committed == Desk()} on.click={state.reset()}>
