@@ -20,8 +20,7 @@ p { margin: 0; color: var(--gray); font-size: 0.75rem; line-height: 1.25; }
 .dial > :first-child { font-size: 0.8125rem; font-weight: 400; white-space: nowrap; }
 .dial .segmented { grid-column: span 2; width: 100%; }
 .dial button { flex: 1; }
-.dial input { width: 100%; min-width: 0; height: 1.75rem; min-height: 0; --ring: var(--ink); }
-.dial input[inputmode] { padding: 0 0.4rem; text-align: end; font-variant-numeric: tabular-nums; }
+.dial :global(input) { width: 100%; min-width: 0; height: 1.75rem; min-height: 0; --ring: var(--ink); }
 
 @media screen and (width < 66rem) {
   aside { grid-column: 1 / -1; }

@@ -1,7 +1,5 @@
 // The column of controls beside the trial plan.
-import widgets/toasts
 import ./arranging { Tray }
-import ./keys
 import ./plan { Side }
 import ./replay { Replay }
 import ./settings { Setting }
@@ -61,44 +59,30 @@ view BuildingSide() {
 
 // A slider to explore with, and a field for an exact number.
 view Dial(setting: Setting) {
-  live number = setting.value_in(state.shown_trial.plan)
-
   <div class="dial">
     <label for="field-{setting.name}">{setting.label}</label>
-    <input
-      type="range"
-      aria-label="{setting.label} slider"
-      min={setting.least}
-      max={setting.most}
-      value={@number}
-      on.pointerdown={typing.finish_before(event)}
-      on.input={state.preview(setting.change_to(value))}
-      on.pointercancel={state.preview(none)}
-      on.keydown={steps.set_key_repeating(event.repeat)}
-      on.keyup={steps.set_key_repeating(false)}
-      on.pointerup={steps.set_key_repeating(false)}
-      on.change={
-        change = setting.change_to(value) else panic("a slider stays within its range")
-        state.slide(change)
-      }
-    />
-    <input
-      id="field-{setting.name}"
-      inputmode="numeric"
-      value={@number}
-      on.change={
-        typing.write_plainly(event.handle, value)
-        enter(setting, value)
-      }
-      on.keydown={if value == "{@number}" { keys.hear_in_settled_field(event) }}
-    />
+    <Slider setting={setting}/>
+    <typing.Field id="field-{setting.name}" setting={setting}/>
   </div>
 }
 
-fn enter(setting: Setting, number: Int) {
-  match setting.change_to(number) {
-    some(change) => state.apply(change)
-    none =>
-      toasts.show("{setting.label} must be from {setting.least} to {setting.most.with_commas()}.")
-  }
+// A drag is previewed until it's let go, which makes it one step. A key changes the plan at every
+// repeat, so `steps` is told whether one is repeating.
+view Slider(setting: Setting) {
+  live number = setting.value_in(state.shown_trial.plan)
+
+  <input
+    type="range"
+    aria-label="{setting.label} slider"
+    min={setting.least}
+    max={setting.most}
+    value={@number}
+    on.pointerdown={typing.finish_before(event)}
+    on.input={state.preview(setting.change_to(value))}
+    on.pointercancel={state.preview(none)}
+    on.change={state.slide(setting.change_to(value) else panic("a slider stays within its range"))}
+    on.keydown={steps.set_key_repeating(event.repeat)}
+    on.keyup={steps.set_key_repeating(false)}
+    on.pointerup={steps.set_key_repeating(false)}
+  />
 }
