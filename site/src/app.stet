@@ -70,16 +70,15 @@ view Plans() {
 }
 
 view PinButton(disabled: Bool) {
-  <button
-    class="primary small"
-    disabled={disabled}
-    on.click={
-      state.pin()
+  // A key can press this in the middle of a drag, so the edit that's on show is made first. The
+  // marker is then put down, since dropping it later would undo its swap.
+  fn pin_what_shows() {
+    if state.previewed is some(change) { state.apply(change) }
+    if hand.drag.is_lifted { hand.let_go() }
+    state.pin()
+  }
 
-      // Dropping a marker that's still being dragged would undo its swap.
-      if hand.drag.is_lifted { hand.let_go() }
-    }
-  >
+  <button class="primary small" disabled={disabled} on.click={pin_what_shows()}>
     <Icon name={icons.pin}/>"Pin this plan"
   </button>
 }

@@ -1,7 +1,7 @@
 import test_tabs { css, open_tab, wait }
 import ./helpers {
-  enter_in, pinned_lanes, sample_pinned, sample_trial, text_of, toggle_holds, toggle_stairs,
-  trial_lanes,
+  both_totals, cash_in_lane_4, enter_in, pinned_lanes, sample_pinned, sample_trial, tally_in,
+  text_of, toggle_holds, toggle_stairs, trial_lanes,
 }
 
 with test_tabs
@@ -11,6 +11,51 @@ test "the page opens on two sample plans, with a car for each queued vehicle" {
   expect pinned_lanes(tab) == sample_pinned and trial_lanes(tab) == sample_trial
   queued = tab.texts(css("#pinned .queued")).filter_map(it => it.to_int()).sum()
   expect queued > 0 and tab.count(css("#pinned .car")) == queued
+}
+
+test "after a slider is interrupted, what shows is what gets pinned" {
+  tab = open_tab("/")
+  tab.finger_down("Vehicles slider", 48.0, 14.0)
+  tab.finger_move("Vehicles slider", 15.0, 14.0)
+  tab.cancel_touch()
+  shown = tally_in(tab, "trial")
+  tab.click("Pin this plan")
+  expect tally_in(tab, "pinned") == shown
+}
+
+test "Pin keeps the plan on show, even while a slider or a marker is still being dragged" {
+  set_time_limit(120s)
+  tab = open_tab("/")
+  (from, to) = each(
+    ("Vehicles slider", "Vehicles slider"),
+    ("Tag marker", css("#lane-2")),
+    (css("#lane-7"), css("#lane-2")),
+  )
+
+  parts = ":is(.token, .totals, .tally)"
+  before = text_of(tab, "#trial {parts}")
+  tab.finger_down(from, 30.0, 14.0)
+  tab.finger_move(to, 15.0, 14.0)
+  shown = text_of(tab, "#trial {parts}")
+  tab.press_in("Pin this plan", "enter")
+  expect shown != before and text_of(tab, "#pinned {parts}") == shown
+  tab.finger_up()
+  expect text_of(tab, "#trial {parts}") == shown
+}
+
+test "pinning in the middle of a drag is two steps, the drop and then the pin" {
+  tab = open_tab("/")
+  tab.finger_down("Cash marker", 20.0, 20.0)
+  tab.finger_move(css("#lane-4"), 10.0, 15.0)
+  tab.press_in("Pin this plan", "enter")
+  tab.finger_up()
+  expect pinned_lanes(tab) == cash_in_lane_4 and trial_lanes(tab) == cash_in_lane_4
+  expect both_totals(tab) == ["13 sec", "122", "13 sec", "122"]
+
+  tab.click("Undo")
+  expect pinned_lanes(tab) == sample_pinned and trial_lanes(tab) == cash_in_lane_4
+  tab.click("Undo")
+  expect trial_lanes(tab) == sample_trial and tab.is_disabled("Undo")
 }
 
 test "a printout has both plans and the small print, without the controls" {

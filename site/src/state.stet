@@ -20,7 +20,7 @@ pub live is_save_unreadable =
   @saved.found is none and (@saved.is_unreadable or @inherited.is_unreadable)
 
 // An edit that's shown but not yet made, while a marker or a slider is being dragged.
-var previewed: Edit? = none
+pub var previewed: Edit? = none
 
 // These are values of their own so that an hour is only run again when its own plan changes.
 live pinned_plan = @committed.pinned
@@ -66,12 +66,7 @@ pub fn explain_hold(lane: Int) {
   toasts.show("Lane {lane + 1} is held. Release it in its menu to change its marker.")
 }
 
-// It pins the plan on show, so an edit that's being previewed is made first.
-pub fn pin() {
-  if @previewed is some(change) { apply(change) }
-  take_step(it => it.pin())
-}
-
+pub fn pin() { take_step(it => it.pin()) }
 pub fn start_from_pinned() { take_step(it => it.start_from_pinned()) }
 pub fn match_conditions() { take_step(it => it.match_conditions()) }
 pub fn reset() { take_step(it => it.reset()) }
