@@ -16,10 +16,10 @@ import ./suggestions { Suggestions }
 import ./toolbar { Toolbar }
 
 // Editing leaves the pinned plan alone. Whatever a control does, the pinned plan is saved as it was
-// found, unless that control has pinned, copied the traffic over, reset, undone or redone.
+// found, unless that control has pinned the trial or the baseline, reset, undone or redone.
 claim before state.save(next) {
   Desk.pin called
-    or Desk.match_conditions called
+    or Desk.pin_baseline called
     or Desk.reset called
     or undo.History.undo returned true
     or undo.History.redo returned true
@@ -30,7 +30,7 @@ claim never uses Storage.set except [state.save]
 
 // Only the controls that are meant for those steps can take them.
 claim never uses Desk.pin except [PinButton]
-claim never uses Desk.match_conditions except [lead.MatchButton]
+claim never uses Desk.pin_baseline except [lead.BaselineButton]
 claim never uses Desk.reset except [Toolbar]
 claim never uses undo.History.undo except [Toolbar, keys.run_shortcut]
 claim never uses undo.History.redo except [Toolbar, keys.run_shortcut]

@@ -1,6 +1,6 @@
 import test_tabs { css, open_tab }
 import ./helpers {
-  crossings_in, enter_in, equal_terms, no_waits, pinned_lanes, pinned_waits, sample_pinned,
+  baseline_notice, crossings_in, enter_in, no_waits, pinned_lanes, pinned_waits, sample_pinned,
   sample_pinned_waits, sample_trial, set_lane, shares, text_of, trial_lanes, trial_waits,
 }
 
@@ -26,7 +26,7 @@ test "breaks count at every booth, and cash drops at cash booths" {
   ]
   expect crossings_in(tab, "pinned") == "178"
   expect crossings_in(tab, "trial") == "{14 * (0 + 1 + 3) + 2 * (2 + 4)}"
-  expect tab.is_visible(equal_terms)
+  expect tab.is_visible(baseline_notice)
 }
 
 test "lanes can be added to the trial alone" {

@@ -1,11 +1,12 @@
 // The two plans that lie side by side.
 import json { Json }
+import ./baselines
 import ./plan { Edit, Plan }
 
-// Other files can't write these fields, so only `pin`, `match_conditions` and `reset` change the
+// Other files can't write these fields, so only `pin`, `pin_baseline` and `reset` change the
 // pinned plan.
 pub type Desk { pub readonly pinned: Plan, pub readonly trial: Plan }
-  claim every method except [pin, match_conditions, reset] { @pinned == old @pinned }
+  claim every method except [pin, pin_baseline, reset] { @pinned == old @pinned }
   // The pinned plan only loses stairs that the trial has no lane for when it's replaced.
   claim every method except [pin, reset] {
     every lane in old @pinned.access.stairs {
@@ -41,15 +42,16 @@ pub fn Desk.start_from_pinned(edit self) {
   @trial = @pinned
 }
 
-// Gives the pinned lanes the trial's traffic, shift, building and stairs.
-pub fn Desk.match_conditions(edit self) {
-  claim @pinned.has_conditions_of(@trial)
+// Gives the pinned plan the trial's traffic, trips, building and stairs. A wider pinned plan keeps
+// its own stairs beyond the trial's last lane.
+pub fn Desk.pin_baseline(edit self) {
+  claim baselines.is_for(@pinned, @trial)
   claim @pinned.layout == old @pinned.layout and @trial == old @trial
 
   // The headline's two plans stay as they were.
-  claim @pinned.with_conditions_of(@trial) == (old @pinned).with_conditions_of(old @trial)
+  claim baselines.of(@pinned, @trial) == baselines.of(old @pinned, old @trial)
 
-  @pinned = @pinned.with_conditions_of(@trial)
+  @pinned = baselines.of(@pinned, @trial)
 }
 
 pub fn Desk.reset(edit self) { self = Desk() }

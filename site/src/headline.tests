@@ -69,5 +69,5 @@ test "the lanes aren't credited with the trial's building or stairs" {
     "comes out even"
   }
 
-  expect on_equal_terms(pinned, Figures(moved)).starts_with("The trial plan {expected}")
+  expect write_fairly(pinned, Figures(moved)).starts_with("The trial plan {expected}")
 }

@@ -1,4 +1,5 @@
 import test_tabs { BoundingBox, BrowserTab, css, role }
+import ./plan { Plan, sample }
 import ./traffic { Mix, Traffic }
 
 pub const sample_pinned = "Card Tag Cash Cash Tag Cash Card Card"
@@ -11,7 +12,9 @@ pub const sample_trial_waits = "Cash 2 min 22 sec · Card 1 min 13 sec · Tag 9 
 
 pub const no_wait = "— Not all can pay"
 pub const no_waits = "Cash — · Card — · Tag —"
-pub const equal_terms = "The headline uses the trial’s traffic and trips for both plans."
+pub const baseline_notice = "The headline uses the trial’s traffic and trips for both plans."
+
+pub const five_lanes = Plan { ..sample, layout: [:cash, :card, :tag, :closed, :tag] }
 
 // Traffic that's easy to work out by hand. A driver comes every 12 seconds, and takes 16 to pay.
 pub const cash_drivers = Traffic { vehicles: 300, mix: Mix { cash: 100, card: 0, tag: 0 } }
@@ -60,7 +63,7 @@ pub fn middle(box: BoundingBox) -> F64 { box.x + box.width / 2.0 }
 
 // The line beside the headline, given what the pinned lanes would do.
 pub fn caution(outcome: Str) -> Text {
-  "{equal_terms} The pinned lanes would then {outcome}. "
+  "{baseline_notice} The pinned lanes would then {outcome}. "
     + "The pinned panel keeps its own traffic and trips. Give it the trial’s"
 }
 

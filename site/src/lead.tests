@@ -1,8 +1,8 @@
 import test_tabs { css, open_tab }
 import ./helpers {
-  arrived_in, both_totals, cashless, caution, crossings_in, enter_in, equal_terms, pin_wider_plan,
-  pinned_lanes, sample_pinned, sample_trial, set_lane, set_lanes, start_dragging, stranded_in,
-  text_of, toggle_holds, toggle_stairs, totals_in,
+  arrived_in, baseline_notice, both_totals, cashless, caution, crossings_in, enter_in,
+  pin_wider_plan, pinned_lanes, sample_pinned, sample_trial, set_lane, set_lanes, start_dragging,
+  stranded_in, text_of, toggle_holds, toggle_stairs, totals_in,
 }
 
 with test_tabs
@@ -47,12 +47,12 @@ test "new traffic reaches the pinned plan only when it's asked for" {
   tab = open_tab("/")
   before = text_of(tab, "#pinned")
   enter_in(tab, "Vehicles", "1,200")
-  expect text_of(tab, "#pinned") == before and tab.is_visible(equal_terms)
+  expect text_of(tab, "#pinned") == before and tab.is_visible(baseline_notice)
 
   tab.click("Give it the trial’s")
   expect arrived_in(tab, "pinned") == "1,200 arrived"
     and arrived_in(tab, "trial") == "1,200 arrived"
-  expect pinned_lanes(tab) == sample_pinned and not tab.is_visible(equal_terms)
+  expect pinned_lanes(tab) == sample_pinned and not tab.is_visible(baseline_notice)
 }
 
 test "with the same lanes and other traffic, the headline describes the trial" {

@@ -74,44 +74,6 @@ pub data Plan {
 
 pub Plan is Json
 
-// Whether the plans' figures differ only because of their lanes, which makes them fair to compare.
-// Stairs only count on the lanes that both have.
-pub fn Plan.has_conditions_of(self, other: Plan) -> Bool {
-  claim result == (@with_conditions_of(other) == self)
-
-  @traffic == other.traffic and @shift == other.shift and @access == @access_under(other)
-}
-
-// The other plan's building and stairs. Beyond its last lane, this plan keeps its own stairs.
-fn Plan.access_under(self, other: Plan) -> Access {
-  shared = other.access.within(@layout.size)
-  Access { ..shared, stairs: lane_sets.spliced(shared.stairs, other.layout.size, @access.stairs) }
-}
-
-// These lanes, under the other plan's traffic, trips, building and stairs.
-pub fn Plan.with_conditions_of(self, other: Plan) -> Plan {
-  claim result.layout == @layout and result.has_conditions_of(other)
-  claim result.holds == @holds and result.collectors == @collectors
-  claim every lane in 0..@layout.size {
-    result.access.stairs.has(lane)
-      == (if lane < other.layout.size {
-        other.access.stairs.has(lane)
-      } else {
-        @access.stairs.has(lane)
-      })
-  }
-
-  matched = Plan {
-    ..copy self,
-    traffic: other.traffic,
-    shift: other.shift,
-    access: @access_under(other),
-  }
-
-  proof lane_sets.are_equal_by_members(matched.access.stairs, matched.access_under(other).stairs)
-  matched
-}
-
 // Whether a layout keeps the plan's held markers, and needs no more than its crew.
 pub spec fn fits(layout: [Marker], plan: Plan) -> Bool {
   layout.size == plan.layout.size
@@ -166,18 +128,6 @@ spec fn Edit.touches(self, lane: Int) -> Bool {
   }
 }
 
-// A plan is judged just as it is against a copy that only has more or fewer lanes.
-pub proof fn resizing_changes_no_conditions(pinned: Plan, count: LaneCount) {
-  claim if pinned.with_conditions_of(pinned.edited(:lane_count(count))) returns judged {
-    judged == pinned
-  }
-
-  lane_sets.are_equal_by_members(
-    pinned.access.stairs,
-    pinned.access_under(pinned.edited(:lane_count(count))).stairs,
-  )
-}
-
 // The held lane that stands in the way of an edit.
 pub fn Plan.hold_against(self, change: Edit) -> Int? {
   @holds.first_where(lane => match change {
@@ -230,7 +180,9 @@ pub fn Plan.edited(take self, change: Edit) -> Plan {
 
   claim if change is :place(_, _) | :swap(_, _) { result.layout.size == earlier.size }
   claim if change is :place(_, _) | :swap(_, _) | :arrange(_) {
-    result.has_conditions_of(old self) and result.collectors == old @collectors
+    result.traffic == old @traffic
+      and result.shift == old @shift
+      and result.collectors == old @collectors
   }
 
   // The building, stairs and holds change only when they're named, or their lane is removed.

@@ -1,4 +1,4 @@
-const five_lanes = Plan { ..sample, layout: [:cash, :card, :tag, :closed, :tag] }
+import ./helpers { five_lanes }
 
 test "a marker replaces one lane's, and a swap exchanges two" {
   expect five_lanes.edited(:place(:cash, 3)).layout == [:cash, :card, :tag, :cash, :tag]
@@ -21,16 +21,6 @@ test "stairs stay put when markers move, and go with their lane" {
   expect built.edited(:lane_count(4)).edited(:lane_count(5)).access.stairs == [1]
   expect built.edited(:stairs(1, false)).edited(:stairs(4, false)) == five_lanes
   expect built.edited(:stairs(each(-1, 1, 5), true)) == built
-}
-
-test "two plans only share the stairs on the lanes that both have" {
-  wider = five_lanes.edited(:lane_count(6)).edited(:stairs(5, true))
-  expect five_lanes.has_conditions_of(wider) and wider.has_conditions_of(five_lanes)
-
-  with_more = wider.edited(:stairs(4, true))
-  expect not five_lanes.has_conditions_of(with_more) and not with_more.has_conditions_of(five_lanes)
-  expect five_lanes.with_conditions_of(with_more).access.stairs == [4]
-  expect with_more.with_conditions_of(five_lanes.edited(:stairs(0, true))).access.stairs == [0, 5]
 }
 
 test "a held lane turns away a marker, a swap and a whole layout, until it's released" {

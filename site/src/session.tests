@@ -31,7 +31,7 @@ type Step =
   | collectors(CollectorCount)
   | pin
   | copy_to_trial
-  | give_traffic
+  | pin_baseline
   | reset
   | undo
   | redo
@@ -49,14 +49,14 @@ fn toggled(lanes: List<Int>, lane: Int) -> List<Int> {
 
 // Of the pinned plan, the headline may use nothing but its lanes, and its stairs beyond the
 // trial's.
-fn on_equal_terms(pinned: Plan, trial: Plan) -> Plan {
-  var matched = pinned
-  matched.traffic = trial.traffic
-  matched.shift = trial.shift
-  matched.access.building = trial.access.building
-  matched.access.stairs = trial.access.stairs.filter(it => it < pinned.layout.size)
+fn baseline_of(pinned: Plan, trial: Plan) -> Plan {
+  var baseline = pinned
+  baseline.traffic = trial.traffic
+  baseline.shift = trial.shift
+  baseline.access.building = trial.access.building
+  baseline.access.stairs = trial.access.stairs.filter(it => it < pinned.layout.size)
     + pinned.access.stairs.filter(it => it >= trial.layout.size)
-  matched
+  baseline
 }
 
 fn Model.follow(edit self, step: Step) {
@@ -81,7 +81,7 @@ fn Model.follow(edit self, step: Step) {
     :collectors(count) => @now.trial.collectors = count
     :pin => @now.pinned = before.trial
     :copy_to_trial => @now.trial = before.pinned
-    :give_traffic => @now.pinned = on_equal_terms(before.pinned, before.trial)
+    :pin_baseline => @now.pinned = baseline_of(before.pinned, before.trial)
     :reset => @now = samples
     :undo => if @past.pop() is some(earlier) {
       @now = earlier
@@ -119,7 +119,7 @@ fn perform(tab: BrowserTab, step: Step) {
     :collectors(count) => enter_in(tab, "Collectors", "{count}")
     :pin => click_if_offered(tab, "Pin this plan")
     :copy_to_trial => click_if_offered(tab, "Copy to the trial")
-    :give_traffic => click_if_offered(tab, "Give it the trial’s")
+    :pin_baseline => click_if_offered(tab, "Give it the trial’s")
     :reset => click_if_offered(tab, "Reset to sample")
     :undo => click_if_offered(tab, "Undo")
     :redo => click_if_offered(tab, "Redo")
@@ -174,7 +174,7 @@ fn expect_plaza_and_crew(tab: BrowserTab, id: Str, expected: Plan) {
 }
 
 fn expect_lead(tab: BrowserTab, pinned: Plan, trial: Plan) {
-  baseline = Figures(on_equal_terms(pinned, trial))
+  baseline = Figures(baseline_of(pinned, trial))
   expect text_of(tab, "h1") == headline.write(baseline, Figures(trial))
 
   score = baseline.score()
@@ -214,7 +214,7 @@ test "both panels follow the model through every kind of step" {
   set_time_limit(120s)
   check_session([
     :vehicles(700), :place(:closed, 0), :pin, :lanes(5), :breaks(1), :cash_drops(7), :all_cards,
-    :give_traffic, :undo, :undo, :redo, :place(:tag, 2), :redo, :reload, :undo, :copy_to_trial,
+    :pin_baseline, :undo, :undo, :redo, :place(:tag, 2), :redo, :reload, :undo, :copy_to_trial,
     :reset, :undo,
   ])
 }
@@ -223,7 +223,7 @@ test "the plaza and the crew are pinned, copied, reset, undone and saved with th
   set_time_limit(120s)
   check_session([
     :stairs(7), :crash, :hold(1), :crash, :collectors(3), :crash, :place(:tag, 1), :pin, :lanes(6),
-    :building(:right), :crash, :hold(2), :stairs(3), :collectors(7), :breaks(1), :give_traffic,
+    :building(:right), :crash, :hold(2), :stairs(3), :collectors(7), :breaks(1), :pin_baseline,
     :undo, :copy_to_trial, :reset, :undo, :redo,
   ])
 }
@@ -232,7 +232,7 @@ test "no kind of step is lost if the browser crashes straight after it" {
   set_time_limit(120s)
   check_session([
     :vehicles(700), :crash, :place(:closed, 0), :crash, :pin, :crash, :lanes(5), :crash,
-    :breaks(1), :crash, :cash_drops(7), :crash, :all_cards, :crash, :give_traffic, :crash,
+    :breaks(1), :crash, :cash_drops(7), :crash, :all_cards, :crash, :pin_baseline, :crash,
     :copy_to_trial, :crash, :reset, :undo, :crash, :lanes(6), :undo, :redo, :crash, :reset, :crash,
   ])
 }
@@ -243,7 +243,7 @@ test "both panels follow the model through long sessions of shuffled steps" {
   var generator = random.new(each(1, 2, 3))
   var steps: List<Step> = [:reload, :reset, :all_cards]
   for marker in Marker.all {
-    steps.extend([:pin, :copy_to_trial, :give_traffic, :undo, :undo, :redo, :redo])
+    steps.extend([:pin, :copy_to_trial, :pin_baseline, :undo, :undo, :redo, :redo])
     steps.push(:place(marker, generator.below(max_lanes)))
     steps.push(:lanes(min_lanes + generator.below(max_lanes - min_lanes + 1)))
     steps.push(:vehicles(generator.below(max_vehicles + 1)))

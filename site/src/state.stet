@@ -1,6 +1,7 @@
 // The plans on the page, and the ways to change them.
 import storage
 import widgets/toasts
+import ./baselines
 import ./desk { Desk }
 import ./figures { Figures, whole_hour }
 import ./plan { Edit }
@@ -31,7 +32,7 @@ live shown_trial_plan = if @previewed is some(change) {
   @committed.trial
 }
 
-live baseline_plan = @pinned_plan.with_conditions_of(@shown_trial_plan)
+live baseline_plan = baselines.of(@pinned_plan, @shown_trial_plan)
 
 pub live pinned = Figures(@pinned_plan)
 
@@ -39,14 +40,14 @@ pub live pinned = Figures(@pinned_plan)
 pub live shown_trial = Figures(@shown_trial_plan)
 
 // What the headline compares the trial with: the pinned lanes, under the trial's traffic, trips,
-// building and stairs.
+// building and stairs. A wider pinned plan keeps its own stairs beyond the trial's last lane.
 pub live baseline = Figures(@baseline_plan)
 
 // A preview never reaches the pinned figures, and the headline's are always for the whole hour.
 tested claim @pinned.plan == @committed.pinned
 tested claim @pinned.minute == whole_hour and @shown_trial.minute == whole_hour
 tested claim @baseline.plan.layout == @committed.pinned.layout and @baseline.minute == whole_hour
-tested claim @baseline.plan.has_conditions_of(@shown_trial.plan)
+tested claim baselines.is_for(@baseline.plan, @shown_trial.plan)
 
 // The headline never judges the pinned plan without stairs that the trial has no lane for.
 tested claim every lane in @committed.pinned.access.stairs {
@@ -68,7 +69,7 @@ pub fn explain_hold(lane: Int) {
 
 pub fn pin() { take_step(it => it.pin()) }
 pub fn start_from_pinned() { take_step(it => it.start_from_pinned()) }
-pub fn match_conditions() { take_step(it => it.match_conditions()) }
+pub fn pin_baseline() { take_step(it => it.pin_baseline()) }
 pub fn reset() { take_step(it => it.reset()) }
 
 pub fn step_back() {
