@@ -176,7 +176,5 @@ pub fn Figures.refused_payments(self) -> List<Payment> {
     }
   }
 
-  Payment.all.filter(
-    payment => @plan.traffic.paying(payment) > 0 and not @plan.layout.any(it => takes(it, payment))
-  )
+  plan.refused_payments(@plan.layout, @plan.traffic)
 }

@@ -24,6 +24,13 @@ pub table takes(marker: Marker, payment: Payment) -> Bool {
   _     | _              => false
 }
 
+// The payments that someone brings in the hour, and no lane takes.
+pub fn refused_payments(layout: [Marker], hour: Traffic) -> List<Payment> {
+  Payment.all.filter(
+    payment => hour.paying(payment) > 0 and not layout.any(it => takes(it, payment))
+  )
+}
+
 // The lanes are in order from left to right.
 pub type Layout = List<Marker> where min_lanes <= it.size <= max_lanes
 

@@ -8,7 +8,7 @@ import ./frontier { Candidate, Frontier }
 import ./plan { Access, Layout, Marker, Plan, collectors_needed, fits }
 import ./queues
 import ./safest
-import ./traffic { Payment, Vehicle, ms_per_hour }
+import ./traffic { Vehicle, ms_per_hour }
 import ./visits
 import ./walks
 
@@ -81,18 +81,31 @@ pub fn Search.advance(edit self, steps: Int) -> Bool {
   for _ in 0..steps {
     if @untried.pop() is some(choice) {
       @consider(choice)
-    } else if @best.kept.first_where(it => not @varied.has(it.layout)) is some(next) {
-      @untried = variations(@choice_in(next.layout))
-      @varied.add(next.layout)
+    } else if @next_to_vary() is some(layout) {
+      @vary(layout)
+    } else if @missed_safest() is some(layout) {
+      @consider(@choice_in(layout))
     } else {
-      brought = Payment.all.filter(payment => @vehicles.any(it => it.payment == payment))
-      fewest = safest.find(@plan, brought) else return false
-      if @best.kept.any(it => it.score.crossings <= fewest.crossings) { return false }
-      @consider(@choice_in(fewest.layout))
+      return false
     }
   }
 
   true
+}
+
+fn Search.next_to_vary(self) -> Layout? {
+  @best.kept.first_where(it => not @varied.has(it.layout))?.layout
+}
+
+fn Search.vary(edit self, layout: Layout) {
+  @untried = variations(@choice_in(layout))
+  @varied.add(layout)
+}
+
+// A layout with the fewest crossings there can be, unless one that's kept is already as safe.
+fn Search.missed_safest(self) -> Layout? {
+  fewest = try safest.find(@plan)
+  if @best.kept.any(it => it.score.crossings <= fewest.crossings) { none } else { fewest.layout }
 }
 
 fn Search.consider(edit self, choice: Choice) {
