@@ -1,8 +1,8 @@
 import test_tabs { css, open_tab }
 import ./helpers {
-  arrived_in, baseline_notice, both_totals, cashless, caution, crossings_in, enter_in,
-  pin_wider_plan, pinned_lanes, sample_pinned, sample_trial, set_lane, set_lanes, start_dragging,
-  stranded_in, text_of, toggle_holds, toggle_stairs, totals_in,
+  arrived_in, baseline_notice, both_totals, cash_in_lane_4, cashless, caution, crossings_in,
+  enter_in, pin_wider_plan, pinned_lanes, sample_pinned, sample_trial, set_lane, set_lanes,
+  start_dragging, stranded_in, text_of, toggle_holds, toggle_stairs, totals_in,
 }
 
 with test_tabs
@@ -16,6 +16,19 @@ test "the first headline states the samples' trade-off" {
     css("h1"),
     "spares collectors {pinned - trial} live-lane crossings a shift, but",
   )
+}
+
+test "the example in README.md runs as it's shown" {
+  tab = open_tab("/")
+  expect both_totals(tab) == ["32 sec", "178", "56 sec", "76"]
+  tab.drag("Cash marker", "Lane 4: Closed")
+  expect totals_in(tab, "trial") == ["13 sec", "122"]
+  expect text_of(tab, "h1")
+    == "The trial plan spares collectors 56 live-lane crossings a shift, "
+      + "and cuts the average wait by 19 sec"
+
+  tab.click("Pin this plan")
+  expect pinned_lanes(tab) == cash_in_lane_4
 }
 
 test "lighter traffic isn't credited to the trial's lanes" {
