@@ -80,9 +80,12 @@ view Slider(setting: Setting) {
     on.pointerdown={typing.finish_before(event)}
     on.input={state.preview(setting.change_to(value))}
     on.pointercancel={state.preview(none)}
-    on.change={state.slide(setting.change_to(value) else panic("a slider stays within its range"))}
-    on.keydown={steps.set_key_repeating(event.repeat)}
-    on.keyup={steps.set_key_repeating(false)}
-    on.pointerup={steps.set_key_repeating(false)}
+    on.change={
+      change = setting.change_to(value) else panic("a slider stays within its range")
+      state.slide(setting, change)
+    }
+    on.keydown={steps.set_key_repeating(setting, event.repeat)}
+    on.keyup={steps.set_key_repeating(setting, false)}
+    on.pointerup={steps.set_key_repeating(setting, false)}
   />
 }

@@ -5,6 +5,7 @@ import ./baselines
 import ./desk { Desk }
 import ./figures { Figures, whole_hour }
 import ./plan { Edit }
+import ./settings { Setting }
 import ./steps
 
 // `:unsent` is the only area that outlasts a crash of the browser.
@@ -61,7 +62,7 @@ pub fn apply(change: Edit) {
   if @committed.trial.hold_against(change) is some(lane) { explain_hold(lane) }
 }
 
-pub fn slide(change: Edit) { take_step(it => it.apply(change), by_slider: true) }
+pub fn slide(slider: Setting, change: Edit) { take_step(it => it.apply(change), slider: slider) }
 
 pub fn explain_hold(lane: Int) {
   toasts.show("Lane {lane + 1} is held. Release it in its menu to change its marker.")
@@ -82,11 +83,11 @@ pub fn step_forward() {
   if steps.forward(edit next) { save(next) }
 }
 
-fn take_step(step: fn(edit Desk), by_slider: Bool = false) {
+fn take_step(step: fn(edit Desk), slider: Setting? = none) {
   before = latest()
   var next = copy before
   step(edit next)
-  steps.record(before, next, by_slider)
+  steps.record(before, next, slider)
   save(next)
 }
 

@@ -2,29 +2,31 @@
 // on a slider is a single step, however often the key repeats.
 import extra/undo
 import ./desk { Desk }
+import ./settings { Setting }
 
 type LastStep =
   // Nothing can be added to it.
   | finished
   // It was a slider's, so a key that repeats there would carry it on.
   | slid
-  // A key is repeating, so the slider's next change belongs to it.
-  | repeating
+  // A key is repeating on this slider, whose next change then belongs to the step.
+  | repeating(Setting)
 
 pub var history = undo.History<Desk>.new()
 var last = LastStep.finished
 
-// A change that leaves the plans as they were leaves nothing to undo.
-pub fn record(before: Desk, after: Desk, by_slider: Bool) {
-  if by_slider and @last == :repeating { return }
+// `slider` is the one that made the change, if any did. A change that leaves the plans as they were
+// leaves nothing to undo.
+pub fn record(before: Desk, after: Desk, slider: Setting?) {
+  if slider is some(setting) and @last == :repeating(setting) { return }
   if after != before { @history.record(before) }
-  @last = if by_slider { :slid } else { :finished }
+  @last = if slider is none { :finished } else { :slid }
 }
 
 // A slider's change doesn't say what caused it, so the slider reports this beforehand.
-pub fn set_key_repeating(is_repeating: Bool) {
+pub fn set_key_repeating(slider: Setting, is_repeating: Bool) {
   if @last == :finished { return }
-  @last = if is_repeating { :repeating } else { :slid }
+  @last = if is_repeating { :repeating(slider) } else { :slid }
 }
 
 // These two return false, and do nothing, if there's no such step.

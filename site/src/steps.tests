@@ -100,6 +100,18 @@ test "a repeating key's step never takes in a change that's made some other way"
   }
 }
 
+test "a key that repeats on one slider doesn't take in a change to another" {
+  tab = open_tab("/")
+  tab.focus("Breaks slider")
+  tab.key_down("right")
+  tab.key_repeat("right")
+  tab.type("Cash drops slider", "9")
+  tab.key_up("right")
+
+  tab.click("Undo")
+  expect tab.value("Breaks") == "5" and tab.value("Cash drops") == "2"
+}
+
 test "if another tab saves while a key is down, Undo goes back to that save and no further" {
   (first, second) = (open_tab("/"), open_tab("/"))
   first.focus("Breaks slider")
